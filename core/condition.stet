@@ -1,0 +1,99 @@
+// Nested conditions on named fields, and what they mean.
+import ./value { Operator, Value }
+
+// The values of some fields, by their names.
+pub type Facts = Map<Text, Value>
+
+pub type Operand = field(Text) | value(Value)
+
+pub data Comparison { left: Operand, operator: Operator, right: Operand }
+
+// An empty `all_of` is true, and an empty `any_of` is false.
+pub type Condition =
+  | constant(Bool)
+  | compare(Comparison)
+  | negated(Condition)
+  | all_of(List<Condition>)
+  | any_of(List<Condition>)
+
+// A condition was asked about a record that lacks one of its fields.
+pub data MissingFact { field: Text }
+
+MissingFact is Shown {
+  fn text(self) -> Text { "no value was given for the field {@field}" }
+}
+
+// Fails if the record lacks a field that the condition mentions, even one that wouldn't have
+// changed the answer. That way a forgotten column shows on the first record, and not on a rare one.
+pub fn Condition.holds(self, record: Facts) -> Bool fails MissingFact {
+  claim succeeds == @is_covered_by(record)
+  claim if succeeds { result == @is_true(record) }
+
+  match self {
+    :constant(answer) => answer
+    :compare(Comparison { left, operator, right }) =>
+      operator.holds(left.look_up(record), right.look_up(record))
+    :negated(inner) => not inner.holds(record)
+    :all_of(parts) => count_true(parts, record) == parts.size
+    :any_of(parts) => count_true(parts, record) > 0
+  }
+}
+
+fn count_true(parts: [Condition], record: Facts) -> Int fails MissingFact {
+  claim succeeds == every part in parts { part.is_covered_by(record) }
+  claim if succeeds { result == parts.count(part => part.is_true(record)) }
+
+  parts.count(part => part.holds(record))
+}
+
+fn Operand.look_up(self, record: Facts) -> read Value fails MissingFact {
+  match self {
+    :field(name) => record.get(name) else fail MissingFact { field: name }
+    :value(value) => value
+  }
+}
+
+// The package's claims are written in terms of the definitions below, which are never compiled.
+
+// A field that the record lacks reads as null here, only so that every condition has a meaning.
+pub spec fn value_of(record: Facts, field: Text) -> Value { record.get(field) else :null }
+
+pub spec fn Operand.value_in(self, record: Facts) -> Value {
+  match self {
+    :field(name) => value_of(record, name)
+    :value(value) => value
+  }
+}
+
+pub spec fn Comparison.is_true(self, record: Facts) -> Bool {
+  @operator.holds(@left.value_in(record), @right.value_in(record))
+}
+
+pub spec fn Condition.is_true(self, record: Facts) -> Bool {
+  match self {
+    :constant(answer) => answer
+    :compare(comparison) => comparison.is_true(record)
+    :negated(inner) => not inner.is_true(record)
+    :all_of(parts) => every part in parts { part.is_true(record) }
+    :any_of(parts) => any part in parts { part.is_true(record) }
+  }
+}
+
+pub spec fn Comparison.mentions(self, field: Text) -> Bool {
+  @left == :field(field) or @right == :field(field)
+}
+
+pub spec fn Condition.mentions(self, field: Text) -> Bool {
+  match self {
+    :constant(_) => false
+    :compare(comparison) => comparison.mentions(field)
+    :negated(inner) => inner.mentions(field)
+    :all_of(parts) | :any_of(parts) => any part in parts { part.mentions(field) }
+  }
+}
+
+pub spec fn Condition.is_covered_by(self, record: Facts) -> Bool {
+  every field: Text {
+    if @mentions(field) { record.has(field) }
+  }
+}
