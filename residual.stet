@@ -3,7 +3,10 @@
 
 pub module
 
+import scan
+
 import ./core/condition
+import ./core/syntax
 import ./core/value
 
 pub type Value = value.Value
@@ -13,3 +16,8 @@ pub type Operand = condition.Operand
 pub type Comparison = condition.Comparison
 pub type Condition = condition.Condition
 pub type MissingFact = condition.MissingFact
+pub type ParseError = scan.ParseError
+
+// Reads a condition such as `doc.owner == user.id or doc.level <= 2`. A value that comes from
+// outside belongs in the facts, and not in this text.
+pub fn parse(text: Str) -> Condition fails ParseError { syntax.parse(text) }

@@ -1,4 +1,5 @@
 // Nested conditions on named fields, and what they mean.
+import ./syntax
 import ./value { Operator, Value }
 
 // The values of some fields, by their names.
@@ -15,6 +16,10 @@ pub type Condition =
   | negated(Condition)
   | all_of(List<Condition>)
   | any_of(List<Condition>)
+
+Condition is Shown {
+  fn text(self) -> Text { syntax.condition_text(self) }
+}
 
 // A condition was asked about a record that lacks one of its fields.
 pub data MissingFact { field: Text }

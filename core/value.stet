@@ -1,6 +1,11 @@
 // The values that a fact can have, and the ways to compare two of them.
+import ./syntax
 
 pub type Value = null | flag(Bool) | number(Int) | text(Text) | list(List<Value>)
+
+Value is Shown {
+  fn text(self) -> Text { syntax.value_text(self) }
+}
 
 // `is_in` asks whether the left value is an item of the list on the right, and `contains` is its
 // mirror image. There's no "not equal", since that's `equal` in a negated condition.
