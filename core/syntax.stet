@@ -18,6 +18,7 @@ pub fn parse(text: Str) -> Condition fails ParseError {
   condition
 }
 
+// allow(may-not-terminate): each cycle of calls goes through `deeper`.
 fn parse_any_of(edit input: Scanner, depth: Size) -> Condition fails ParseError {
   var parts: List<Condition> = [parse_all_of(edit input, depth)]
   while eat_keyword(edit input, "or") { parts.push(parse_all_of(edit input, depth)) }
@@ -82,6 +83,7 @@ fn parse_operand(edit input: Scanner, depth: Size) -> Operand fails ParseError {
   :field(word)
 }
 
+// allow(may-not-terminate): each cycle of calls goes through `deeper`.
 fn parse_value(edit input: Scanner, depth: Size) -> Value fails ParseError {
   if eat_keyword(edit input, "null") { return :null }
   if eat_keyword(edit input, "true") { return :flag(true) }

@@ -1,0 +1,199 @@
+// Puts known facts into a condition, and folds the constants that result.
+//
+// What comes out is in normal form: only comparisons are negated, each has a field on its left, and
+// a group has at least two parts, none of which is a constant or a group of its own kind.
+import ./condition { Comparison, Condition, Facts, Operand, value_of }
+
+// Whether this record is one way of filling in the fields that aren't known.
+pub spec fn agrees(record: Facts, known: Facts) -> Bool {
+  every field: Text {
+    if known.has(field) { value_of(record, field) == value_of(known, field) }
+  }
+}
+
+pub fn fill_in(condition: Condition, known: Facts) -> Condition {
+  claim every record: Facts {
+    if agrees(record, known) { result.is_true(record) == condition.is_true(record) }
+  }
+
+  claim every field: Text {
+    if result.mentions(field) { condition.mentions(field) and not known.has(field) }
+  }
+
+  fold(condition, known, is_negated: false)
+}
+
+// The negation of a condition, in normal form.
+pub fn opposite(condition: Condition) -> Condition {
+  claim every record: Facts { result.is_true(record) != condition.is_true(record) }
+  claim every field: Text {
+    if result.mentions(field) { condition.mentions(field) }
+  }
+
+  fold(condition, Facts(), is_negated: true)
+}
+
+fn fold(condition: Condition, known: Facts, is_negated: Bool) -> Condition {
+  claim every record: Facts {
+    if agrees(record, known) {
+      result.is_true(record) == (condition.is_true(record) != is_negated)
+    }
+  }
+
+  claim every field: Text {
+    if result.mentions(field) { condition.mentions(field) and not known.has(field) }
+  }
+
+  match condition {
+    :constant(answer) => :constant(answer != is_negated)
+    :compare(Comparison { left, operator, right }) => fold_comparison(
+      Comparison { left: filled(left, known), operator, right: filled(right, known) },
+      is_negated,
+    )
+    :negated(inner) => fold(inner, known, not is_negated)
+    :all_of(parts) => fold_group(true, parts, known, is_negated)
+    :any_of(parts) => fold_group(false, parts, known, is_negated)
+  }
+}
+
+fn fold_group(needs_all: Bool, parts: [Condition], known: Facts, is_negated: Bool) -> Condition {
+  claim every record: Facts {
+    if agrees(record, known) {
+      result.is_true(record) == (group_is_true(needs_all, parts, record) != is_negated)
+    }
+  }
+
+  claim every field: Text {
+    if result.mentions(field) { any_mentions(parts, field) and not known.has(field) }
+  }
+
+  var folded = List<Condition>()
+  for at, part in parts {
+    invariant every record: Facts {
+      if agrees(record, known) {
+        group_is_true(needs_all != is_negated, folded, record)
+          == (group_is_true(needs_all, parts[..at], record) != is_negated)
+      }
+    }
+
+    invariant every field: Text {
+      if any_mentions(folded, field) { any_mentions(parts, field) and not known.has(field) }
+    }
+
+    folded.push(fold(part, known, is_negated))
+  }
+
+  group(needs_all != is_negated, folded)
+}
+
+fn filled(operand: Operand, known: Facts) -> Operand {
+  claim every record: Facts {
+    if agrees(record, known) { result.value_in(record) == operand.value_in(record) }
+  }
+
+  if operand is :field(name) and known.get(name) is some(value) { :value(value) } else { operand }
+}
+
+pub fn fold_comparison(take comparison: Comparison, is_negated: Bool) -> Condition {
+  claim every record: Facts {
+    result.is_true(record) == ((old comparison).is_true(record) != is_negated)
+  }
+
+  claim every field: Text {
+    if result.mentions(field) { (old comparison).mentions(field) }
+  }
+
+  var plain = with_field_first(comparison)
+  if fixed_answer(plain) is some(answer) { return :constant(answer != is_negated) }
+  if plain.operator == :is_in and plain.right is :value(:list([only])) {
+    plain = Comparison { left: plain.left, operator: :equal, right: :value(copy only) }
+  }
+
+  if is_negated { :negated(:compare(plain)) } else { :compare(plain) }
+}
+
+fn with_field_first(take comparison: Comparison) -> Comparison {
+  if comparison.left is :field(_) { return comparison }
+  Comparison { left, operator, right } = take comparison
+  Comparison { left: right, operator: operator.mirrored(), right: left }
+}
+
+// The answer, if it's the same for every record. `a <= a` has none, since it's false of a null.
+fn fixed_answer(comparison: Comparison) -> Bool? {
+  claim if result is some(answer) {
+    every record: Facts { comparison.is_true(record) == answer }
+  }
+
+  Comparison { left, operator, right } = comparison
+  match (left, right) {
+    (:value(a), :value(b)) => operator.holds(a, b)
+    (:field(a), :field(b)) if a == b and operator is :equal | :less | :greater => operator == :equal
+    (:field(_), :value(value)) => match operator {
+      :equal | :contains => none
+      :less | :at_most | :greater | :at_least => if value.is_ordered() { none } else { false }
+      :is_in => if value is :list([_, ..]) { none } else { false }
+    }
+    else => none
+  }
+}
+
+pub fn all_of(take parts: List<Condition>) -> Condition { group(true, parts) }
+
+pub fn any_of(take parts: List<Condition>) -> Condition { group(false, parts) }
+
+// Whether all of the parts are true, if `needs_all`, or else whether any is.
+pub spec fn group_is_true(needs_all: Bool, parts: [Condition], record: Facts) -> Bool {
+  needs_all == every part in parts { part.is_true(record) == needs_all }
+}
+
+pub spec fn any_mentions(parts: [Condition], field: Text) -> Bool {
+  any part in parts { part.mentions(field) }
+}
+
+// Joins parts that are in normal form by "and" if `needs_all`, or else by "or". The two are mirror
+// images: a part whose answer is `needs_all` makes no difference, and any other decides the group.
+pub fn group(needs_all: Bool, take parts: List<Condition>) -> Condition {
+  claim every record: Facts {
+    result.is_true(record) == group_is_true(needs_all, old parts, record)
+  }
+
+  claim every field: Text {
+    if result.mentions(field) { any_mentions(old parts, field) }
+  }
+
+  var kept = List<Condition>()
+  for at, part in take parts {
+    invariant every record: Facts {
+      group_is_true(needs_all, kept, record) == group_is_true(needs_all, (old parts)[..at], record)
+    }
+
+    invariant every field: Text {
+      if any_mentions(kept, field) { any_mentions(old parts, field) }
+    }
+
+    if part == :constant(not needs_all) { return part }
+    kept.append(parts_of(needs_all, part))
+  }
+
+  if kept.is_empty() { return :constant(needs_all) }
+  if kept.size == 1 { return kept.remove(0) }
+  if needs_all { :all_of(kept) } else { :any_of(kept) }
+}
+
+// Undoes `group`. A condition of another kind is a group of one.
+pub fn parts_of(needs_all: Bool, take condition: Condition) -> List<Condition> {
+  claim every record: Facts {
+    group_is_true(needs_all, result, record) == (old condition).is_true(record)
+  }
+
+  claim every field: Text {
+    any_mentions(result, field) == (old condition).mentions(field)
+  }
+
+  match take condition {
+    :constant(answer) if answer == needs_all => []
+    :all_of(parts) if needs_all => parts
+    :any_of(parts) if not needs_all => parts
+    other => [other]
+  }
+}
