@@ -6,6 +6,7 @@ pub module
 import scan
 
 import ./core/condition
+import ./core/rules
 import ./core/syntax
 import ./core/value
 
@@ -17,6 +18,8 @@ pub type Comparison = condition.Comparison
 pub type Condition = condition.Condition
 pub type MissingFact = condition.MissingFact
 pub type ParseError = scan.ParseError
+pub type Rule<Outcome: Owned + Copy + Equal> = rules.Rule<Outcome>
+pub type RuleSet<Outcome: Owned + Copy + Equal> = rules.RuleSet<Outcome>
 
 // Reads a condition such as `doc.owner == user.id or doc.level <= 2`. A value that comes from
 // outside belongs in the facts, and not in this text.

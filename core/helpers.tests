@@ -1,4 +1,5 @@
 import ./condition { Facts }
+import ./rules { Rule, RuleSet }
 import ./syntax
 
 // Reads facts that are written as `age == 30 and name == "Ann"`, or as "" for none.
@@ -14,4 +15,16 @@ pub fn facts(text: Str) -> Facts {
   }
 
   found
+}
+
+// Reads rules that are written as they're printed, but with semicolons between them.
+pub fn rule_set(text: Str) -> RuleSet<Text> {
+  var rules = List<Rule<Text>>()
+  for line in text.split(';') {
+    (when, some(outcome)) = line.trim().cut_text(" => ") else panic("a rule has an outcome")
+    if when == "else" { return RuleSet { rules, otherwise: outcome } }
+    rules.push(Rule { when: syntax.parse(when), outcome })
+  }
+
+  panic("the last rule is `else`")
 }

@@ -1,0 +1,90 @@
+// Ordered rules, of which the first that matches gives the outcome.
+import ./condition { Condition, Facts, MissingFact }
+import ./fold { agrees }
+
+pub data Rule<Outcome: Owned + Copy + Equal> { when: Condition, outcome: Outcome }
+
+pub data RuleSet<Outcome: Owned + Copy + Equal> { rules: List<Rule<Outcome>>, otherwise: Outcome }
+
+// What a rule set means. The claims here and in other modules are written in terms of it.
+pub spec fn RuleSet.outcome_for(self, record: Facts) -> Outcome {
+  first_outcome(@rules, @otherwise, record)
+}
+
+pub spec fn first_outcome<Outcome: Owned + Copy + Equal>(
+  rules: [Rule<Outcome>],
+  otherwise: Outcome,
+  record: Facts,
+) -> Outcome {
+  first = rules.find_where(rule => rule.when.is_true(record)) else return otherwise
+  rules[first].outcome
+}
+
+pub spec fn RuleSet.mentions(self, field: Text) -> Bool {
+  any rule in @rules { rule.when.mentions(field) }
+}
+
+// Fails if the record lacks a field that any rule mentions, even one after the first match.
+pub fn RuleSet.decide(self, record: Facts) -> Outcome fails MissingFact {
+  claim succeeds == every rule in @rules { rule.when.is_covered_by(record) }
+  claim if succeeds { result == @outcome_for(record) }
+
+  var first: Int? = none
+  for at, rule in @rules {
+    invariant first == @rules[..at].find_where(earlier => earlier.when.is_true(record))
+
+    if rule.when.holds(record) and first is none { first = at }
+  }
+
+  if first is some(at) { @rules[at].outcome } else { @otherwise }
+}
+
+// Returns the rules that remain once the known facts are filled in. A field that isn't in `known`
+// is left open, while one that's there as null is known to be null.
+pub fn RuleSet.specialize(self, known: Facts) -> RuleSet<Outcome> {
+  claim every record: Facts {
+    if agrees(record, known) { result.outcome_for(record) == @outcome_for(record) }
+  }
+
+  claim every field: Text {
+    if result.mentions(field) { @mentions(field) and not known.has(field) }
+  }
+
+  var remaining = RuleSet { rules: [], otherwise: @otherwise }
+  for at, rule in @rules {
+    invariant remaining.otherwise == @otherwise
+    invariant every record: Facts {
+      if agrees(record, known) {
+        any_matches(remaining.rules, record) == any_matches(@rules[..at], record)
+          and if any_matches(remaining.rules, record) {
+            remaining.outcome_for(record) == @outcome_for(record)
+          }
+      }
+    }
+
+    invariant every field: Text {
+      if remaining.mentions(field) { @mentions(field) and not known.has(field) }
+    }
+
+    when = fold.fill_in(rule.when, known)
+    if when == :constant(true) {
+      return RuleSet { rules: remaining.rules, otherwise: rule.outcome }
+    }
+
+    if when != :constant(false) { remaining.rules.push(Rule { when, outcome: rule.outcome }) }
+  }
+
+  remaining
+}
+
+spec fn any_matches<Outcome: Owned + Copy + Equal>(rules: [Rule<Outcome>], record: Facts) -> Bool {
+  any rule in rules { rule.when.is_true(record) }
+}
+
+RuleSet<Outcome: Owned + Copy + Equal + Shown> is Shown {
+  fn text(self) -> Text {
+    var text = ""
+    for rule in @rules { text.add("{rule.when} => {rule.outcome}\n") }
+    text + "else => {@otherwise}"
+  }
+}
