@@ -31,6 +31,12 @@ pub fn Value.is_below(self, other: Value) -> Bool {
 
 pub fn Value.is_ordered(self) -> Bool { self is :number(_) | :text(_) }
 
+pub fn Value.is_ordered_with(self, other: Value) -> Bool {
+  (self, other) is (:number(_), :number(_)) | (:text(_), :text(_))
+}
+
+pub fn Operator.is_ordering(self) -> Bool { self is :less | :at_most | :greater | :at_least }
+
 // Any two values can be compared, and one that makes no sense, such as `null < 5`, is false.
 pub fn Operator.holds(self, left: Value, right: Value) -> Bool {
   match self {

@@ -1,0 +1,170 @@
+// The values that one field may still have.
+import ./span { Span, all_numbers, all_texts, next_after, side_of }
+import ./value { Operator, Value }
+
+pub type Range = listed(Set<Value>) | open(Open)
+
+// Everything in the spans, and perhaps every value that has no order, apart from what's excluded.
+pub data Open {
+  numbers: Span? = none,
+  texts: Span? = none,
+  has_unordered: Bool = false,
+  excluded: Set<Value> = Set(),
+}
+
+const anything = Open { numbers: all_numbers, texts: all_texts, has_unordered: true }
+
+pub const everything = Range.open(anything)
+
+// How many values two ranges share.
+pub type Shared = nothing | only(Value) | several
+
+pub fn Range.has(self, value: Value) -> Bool {
+  match self {
+    :listed(values) => values.has(value)
+    :open(open) => open.has(value)
+  }
+}
+
+fn Open.has(self, value: Value) -> Bool {
+  is_spanned = match value {
+    :number(_) => @numbers is some(numbers) and numbers.has(value)
+    :text(_) => @texts is some(texts) and texts.has(value)
+    :null | :flag(_) | :list(_) => @has_unordered
+  }
+
+  is_spanned and not @excluded.has(value)
+}
+
+// The values x for which `x operator constant` gives this answer. No range can say what a list
+// contains, so for that it has more.
+pub fn passing(operator: Operator, constant: Value, answer: Bool) -> Range {
+  claim every value: Value {
+    if operator.holds(value, constant) == answer { result.has(value) }
+  }
+
+  match operator {
+    :equal => one_of([constant], answer)
+    :is_in => if constant is :list(items) { one_of(items, answer) } else { one_of([], answer) }
+    :contains => if answer { :open(Open { has_unordered: true }) } else { everything }
+    :less | :at_most | :greater | :at_least => {
+      // Values of any other kind fail the comparison.
+      var open = if answer { Open {} } else { anything }
+      if constant is :number(_) { open.numbers = side_of(constant, operator, answer) }
+      if constant is :text(_) { open.texts = side_of(constant, operator, answer) }
+      :open(open)
+    }
+  }
+}
+
+fn one_of(values: [Value], answer: Bool) -> Range {
+  claim every value: Value { result.has(value) == (values.has(value) == answer) }
+
+  if answer {
+    :listed(Set.of(values))
+  } else {
+    :open(Open { ..anything, excluded: Set.of(values) })
+  }
+}
+
+// Keeps only the values that the other range has too.
+pub fn Range.narrow(edit self, other: Range) {
+  claim every value: Value { @has(value) == ((old self).has(value) and other.has(value)) }
+
+  match other {
+    :listed(values) => self = :listed(values.filter(value => @has(value)))
+    :open(limits) => match edit self {
+      :listed(values) => values.retain(value => limits.has(value))
+      :open(open) => {
+        open.numbers = overlap(open.numbers, limits.numbers)
+        open.texts = overlap(open.texts, limits.texts)
+        open.has_unordered = open.has_unordered and limits.has_unordered
+        open.excluded.add_all(limits.excluded)
+      }
+    }
+  }
+}
+
+fn overlap(a: Span?, b: Span?) -> Span? { (try a).overlap(try b) }
+
+// Whether this value is among those that were counted.
+pub spec fn Shared.covers(self, value: Value) -> Bool { self == :several or self == :only(value) }
+
+fn Shared.add(edit self, value: Value) {
+  self = if self == :nothing { :only(value) } else { :several }
+}
+
+pub fn Range.shared_with(self, other: Range) -> Shared {
+  claim every value: Value {
+    if @has(value) and other.has(value) { result.covers(value) }
+  }
+
+  match (self, other) {
+    (:listed(few), :listed(many)) if few.size < many.size => shared_values(few, other)
+    (_, :listed(values)) => shared_values(values, self)
+    (:listed(values), _) => shared_values(values, other)
+    (:open(a), :open(b)) => {
+      if a.has_unordered and b.has_unordered { return :several }
+      var shared = Shared.nothing
+      if overlap(a.numbers, b.numbers) is some(numbers) { add_shared(edit shared, numbers, a, b) }
+      if overlap(a.texts, b.texts) is some(texts) { add_shared(edit shared, texts, a, b) }
+      shared
+    }
+  }
+}
+
+fn shared_values(values: Set<Value>, range: Range) -> Shared {
+  claim every value: Value {
+    if values.has(value) and range.has(value) { result.covers(value) }
+  }
+
+  var shared = Shared.nothing
+  for value in values {
+    if range.has(value) { shared.add(value) }
+    if shared == :several { break }
+  }
+
+  shared
+}
+
+// Counts the values of a span that neither range excludes, until there are several.
+fn add_shared(edit shared: Shared, span: Span, a: Open, b: Open) {
+  claim every value: Value {
+    if (old shared).covers(value) or (span.has(value) and a.has(value) and b.has(value)) {
+      shared.covers(value)
+    }
+  }
+
+  var at = copy span.start
+  for _ in 0..a.excluded.size + b.excluded.size + 2 {
+    invariant every value: Value {
+      if (old shared).covers(value) or (span.has(value) and a.has(value) and b.has(value)) {
+        shared.covers(value) or (span.has(value) and Operator.at_least.holds(value, at))
+      }
+    }
+
+    invariant Operator.at_least.holds(at, span.start) or not span.start.is_ordered()
+
+    if shared == :several or not span.has(at) { return }
+    if a.has(at) and b.has(at) { shared.add(at) }
+    at = next_after(at) else return
+  }
+
+  shared = :several
+}
+
+// Whether every value is of the same kind as this one, and that kind has an order.
+pub fn Range.is_ordered_with(self, sample: Value) -> Bool {
+  claim if result {
+    every value: Value {
+      if @has(value) { value.is_ordered_with(sample) }
+    }
+  }
+
+  match self {
+    :listed(values) => values.all(value => value.is_ordered_with(sample))
+    :open(open) => not open.has_unordered
+      and (open.numbers is none or sample is :number(_))
+      and (open.texts is none or sample is :text(_))
+  }
+}
