@@ -1,6 +1,8 @@
 // Ordered rules, of which the first that matches gives the outcome.
 import ./condition { Condition, Facts, MissingFact }
 import ./fold { agrees }
+import ./knowledge { Knowledge }
+import ./simplify { simplify }
 
 pub data Rule<Outcome: Owned + Copy + Equal> { when: Condition, outcome: Outcome }
 
@@ -51,6 +53,7 @@ pub fn RuleSet.specialize(self, known: Facts) -> RuleSet<Outcome> {
   }
 
   var remaining = RuleSet { rules: [], otherwise: @otherwise }
+  var unmatched = Knowledge()  // What's known of a record that no rule so far has matched.
   for at, rule in @rules {
     invariant remaining.otherwise == @otherwise
     invariant every record: Facts {
@@ -58,6 +61,8 @@ pub fn RuleSet.specialize(self, known: Facts) -> RuleSet<Outcome> {
         any_matches(remaining.rules, record) == any_matches(@rules[..at], record)
           and if any_matches(remaining.rules, record) {
             remaining.outcome_for(record) == @outcome_for(record)
+          } else {
+            unmatched.fits(record)
           }
       }
     }
@@ -66,12 +71,14 @@ pub fn RuleSet.specialize(self, known: Facts) -> RuleSet<Outcome> {
       if remaining.mentions(field) { @mentions(field) and not known.has(field) }
     }
 
-    when = fold.fill_in(rule.when, known)
+    when = simplify(fold.fill_in(rule.when, known), unmatched)
     if when == :constant(true) {
       return RuleSet { rules: remaining.rules, otherwise: rule.outcome }
     }
 
-    if when != :constant(false) { remaining.rules.push(Rule { when, outcome: rule.outcome }) }
+    if when == :constant(false) { continue }
+    unmatched.learn(when, false)
+    remaining.rules.push(Rule { when, outcome: rule.outcome })
   }
 
   remaining

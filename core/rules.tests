@@ -33,3 +33,11 @@ test "a rule that the facts make true ends the list" {
 test "an empty rule set stays empty" {
   expect remaining("else => deny", "user == 7") == "else => deny"
 }
+
+test "a rule is tightened by the ones before it" {
+  expect remaining(
+    "age < 18 => minor; age >= 18 and age < 65 => adult; age < 10 => child; else => other"
+  ) == "age < 18 => minor; age < 65 => adult; else => other"
+  expect remaining("tier == 1 => gold; tier in tiers => paid; else => free", "tiers == [1, 2]")
+    == "tier == 1 => gold; tier == 2 => paid; else => free"
+}

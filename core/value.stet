@@ -66,3 +66,22 @@ pub fn Operator.mirrored(self) -> Operator {
     :contains => :is_in
   }
 }
+
+// The operator that gives the other answer, for two numbers or two texts.
+pub fn Operator.complement(self) -> Operator? {
+  claim every left: Value {
+    every right: Value {
+      if result is some(other) and left.is_ordered_with(right) {
+        other.holds(left, right) != @holds(left, right)
+      }
+    }
+  }
+
+  match self {
+    :less => :at_least
+    :at_most => :greater
+    :greater => :at_most
+    :at_least => :less
+    :equal | :is_in | :contains => none
+  }
+}

@@ -1,0 +1,167 @@
+// What can be taken for granted about a record at some point in a rule set, because of the rules
+// that didn't match and the comparisons nearby. It may forget things, but is never wrong.
+import ./condition { Comparison, Condition, Facts, value_of }
+import ./fold
+import ./range { Range, Shared }
+import ./value { Operator, Value }
+
+pub type Knowledge {
+  ranges: Map<Text, Range> = Map(),
+  // The answers to comparisons that no range can express.
+  answers: Map<Comparison, Bool> = Map(),
+}
+
+pub spec fn Knowledge.fits(self, record: Facts) -> Bool {
+  (every field, range in @ranges { range.has(value_of(record, field)) })
+    and every comparison, answer in @answers { comparison.is_true(record) == answer }
+}
+
+pub fn Knowledge.new() -> Knowledge {
+  claim every record: Facts { result.fits(record) }
+
+  Knowledge {}
+}
+
+// Notes that a condition has this answer. It learns nothing from a choice, such as a true "or".
+pub fn Knowledge.learn(edit self, condition: Condition, answer: Bool) {
+  claim every record: Facts {
+    if (old self).fits(record) and condition.is_true(record) == answer { @fits(record) }
+  }
+
+  match condition {
+    :compare(comparison) => @learn_comparison(comparison, answer)
+    :negated(inner) => @learn(inner, not answer)
+    :all_of(parts) if answer => @learn_each(parts, answer)
+    :any_of(parts) if not answer => @learn_each(parts, answer)
+    :constant(_) | :all_of(_) | :any_of(_) => {}
+  }
+}
+
+fn Knowledge.learn_each(edit self, parts: [Condition], answer: Bool) {
+  claim every record: Facts {
+    if (old self).fits(record) and parts.all(part => part.is_true(record) == answer) {
+      @fits(record)
+    }
+  }
+
+  for part in parts {
+    invariant every record: Facts {
+      if (old self).fits(record) and parts.all(each => each.is_true(record) == answer) {
+        @fits(record)
+      }
+    }
+
+    @learn(part, answer)
+  }
+}
+
+fn Knowledge.learn_comparison(edit self, comparison: Comparison, answer: Bool) {
+  claim every record: Facts {
+    if (old self).fits(record) and comparison.is_true(record) == answer { @fits(record) }
+  }
+
+  if comparison is Comparison { left: :field(field), operator, right: :value(constant) } {
+    @narrow(field, range.passing(operator, constant, answer))
+    if operator != :contains { return }
+  }
+
+  @answers[comparison] = answer
+}
+
+fn Knowledge.narrow(edit self, field: Text, limits: Range) {
+  claim every record: Facts {
+    if (old self).fits(record) and limits.has(value_of(record, field)) { @fits(record) }
+  }
+
+  @ranges.get_or_insert(field, range.everything).narrow(limits)
+}
+
+fn Knowledge.range_of(self, field: Text) -> read Range {
+  claim every record: Facts {
+    if @fits(record) { result.has(value_of(record, field)) }
+  }
+
+  @ranges.get(field) else range.everything
+}
+
+// The values of a field for which a comparison with a constant would give this answer.
+fn Knowledge.passing(
+  self,
+  field: Text,
+  operator: Operator,
+  constant: Value,
+  answer: Bool,
+) -> Shared {
+  claim every record: Facts {
+    if @fits(record) and operator.holds(value_of(record, field), constant) == answer {
+      result.covers(value_of(record, field))
+    }
+  }
+
+  match @range_of(field).shared_with(range.passing(operator, constant, answer)) {
+    :only(value) if operator.holds(value, constant) != answer => :nothing
+    shared => shared
+  }
+}
+
+// The answer to a comparison, if what's known settles it.
+pub fn Knowledge.answer_to(self, comparison: Comparison) -> Bool? {
+  claim every record: Facts {
+    if @fits(record) and result is some(answer) { comparison.is_true(record) == answer }
+  }
+
+  if comparison is Comparison { left: :field(field), operator, right: :value(constant) } {
+    if @passing(field, operator, constant, true) == :nothing { return false }
+    if @passing(field, operator, constant, false) == :nothing { return true }
+    if operator != :contains { return none }
+  }
+
+  @answers.get(comparison)
+}
+
+// The simplest way to say that a comparison has this answer, given what's known.
+pub fn Knowledge.tighten(self, comparison: Comparison, answer: Bool) -> Condition {
+  claim every record: Facts {
+    if @fits(record) {
+      result.is_true(record) == (comparison.is_true(record) == answer)
+    }
+  }
+
+  claim every field: Text {
+    if result.mentions(field) { comparison.mentions(field) }
+  }
+
+  if @answer_to(comparison) is some(settled) { return :constant(settled == answer) }
+  Comparison { left: :field(field), operator, right: :value(constant) } =
+    comparison else return fold.fold_comparison(comparison, not answer)
+
+  // As `x <= 5` becomes `x == 5` where `x >= 5`.
+  if @passing(field, operator, constant, answer) is :only(value) {
+    return compare(field, :equal, value, true)
+  }
+
+  range = @range_of(field)
+  if operator == :is_in and constant is :list(items) {
+    return compare(field, :is_in, :list(items.filter(item => range.has(item))), answer)
+  }
+
+  // `not (x < 5)` is only `x >= 5` where x is sure to be a number.
+  if not answer and operator.complement() is some(complement) and range.is_ordered_with(constant) {
+    return compare(field, complement, constant, true)
+  }
+
+  compare(field, operator, constant, answer)
+}
+
+fn compare(field: Text, operator: Operator, take constant: Value, answer: Bool) -> Condition {
+  claim every record: Facts {
+    result.is_true(record) == (operator.holds(value_of(record, field), old constant) == answer)
+  }
+
+  claim every other: Text {
+    if result.mentions(other) { other == field }
+  }
+
+  comparison = Comparison { left: :field(field), operator, right: :value(constant) }
+  fold.fold_comparison(comparison, not answer)
+}

@@ -1,0 +1,46 @@
+import ./syntax { parse }
+
+fn simplified(text: Str) -> Text {
+  "{simplify(fold.fill_in(parse(text), Facts()), Knowledge())}"
+}
+
+test "only the tightest bounds are kept, in the order that they were written" {
+  expect simplified("x > 3 and y == 1 and x > 5 and x < 9 and x <= 20")
+    == "y == 1 and x > 5 and x < 9"
+  expect simplified("x > 3 or x > 5") == "x > 3"
+  expect simplified(`x >= "m" and x > "c"`) == `x >= "m"`
+}
+
+test "a range with one value becomes that value, and one with none becomes false" {
+  expect simplified("x >= 5 and x <= 5") == "x == 5"
+  expect simplified("x > 4 and x < 7 and x != 5") == "x == 6"
+  expect simplified("x > 4 and x < 5") == "false"
+  expect simplified("x == 1 and x == 2") == "false"
+}
+
+test "a list loses the items that are ruled out" {
+  expect simplified("x in [1, 2, 3, 4] and x > 1 and x != 3") == "x in [2, 4]"
+  expect simplified("x in [1, 2, 3] and x in [2, 3, 4]") == "x in [2, 3]"
+  expect simplified("x > 2 and x not in [1, 2, 7]") == "x > 2 and x != 7"
+}
+
+test "a nested part is simplified by what surrounds it" {
+  expect simplified("x > 3 and (x < 2 or y == 1)") == "x > 3 and y == 1"
+  expect simplified("(x < 2 or x > 7) and x > 3") == "x > 7"
+  expect simplified("x == 1 or (x == 1 and y == 2)") == "x == 1"
+  expect simplified("x != 1 or x > 0") == "true"
+}
+
+test "a field isn't assumed to be a number, since it could be null" {
+  expect simplified("x < 5 or x >= 5") == "x < 5 or x >= 5"
+  expect simplified("not x < 5") == "not (x < 5)"
+  expect simplified("x < 9 and not x < 5") == "x < 9 and x >= 5"
+  expect simplified("x < 9 and (x < 5 or x >= 5)") == "x < 9"
+}
+
+test "a repeated comparison is noticed, even where there's no range" {
+  expect simplified("a < b and a < b") == "a < b"
+  expect simplified("tags contains 1 and not tags contains 1") == "false"
+  expect simplified("tags contains 1 and tags contains 2") == "tags contains 1 and tags contains 2"
+  expect simplified("tags == [1, 2] and tags contains 2") == "tags == [1, 2]"
+}
