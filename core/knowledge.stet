@@ -9,10 +9,13 @@ pub type Knowledge {
   ranges: Map<Text, Range> = Map(),
   // The answers to comparisons that no range can express.
   answers: Map<Comparison, Bool> = Map(),
+  // No record fits all that was learned.
+  pub readonly is_contradictory: Bool = false,
 }
 
 pub spec fn Knowledge.fits(self, record: Facts) -> Bool {
-  (every field, range in @ranges { range.has(value_of(record, field)) })
+  not @is_contradictory
+    and (every field, range in @ranges { range.has(value_of(record, field)) })
     and every comparison, answer in @answers { comparison.is_true(record) == answer }
 }
 
@@ -33,7 +36,8 @@ pub fn Knowledge.learn(edit self, condition: Condition, answer: Bool) {
     :negated(inner) => @learn(inner, not answer)
     :all_of(parts) if answer => @learn_each(parts, answer)
     :any_of(parts) if not answer => @learn_each(parts, answer)
-    :constant(_) | :all_of(_) | :any_of(_) => {}
+    :constant(constant) => if constant != answer { @is_contradictory = true }
+    :all_of(_) | :any_of(_) => {}
   }
 }
 
@@ -65,7 +69,7 @@ fn Knowledge.learn_comparison(edit self, comparison: Comparison, answer: Bool) {
     if operator != :contains { return }
   }
 
-  @answers[comparison] = answer
+  if @answers.put(comparison, answer) == some(not answer) { @is_contradictory = true }
 }
 
 fn Knowledge.narrow(edit self, field: Text, limits: Range) {
@@ -73,7 +77,9 @@ fn Knowledge.narrow(edit self, field: Text, limits: Range) {
     if (old self).fits(record) and limits.has(value_of(record, field)) { @fits(record) }
   }
 
-  @ranges.get_or_insert(field, range.everything).narrow(limits)
+  edit narrowed = @ranges.get_or_insert(field, range.everything)
+  narrowed.narrow(limits)
+  if narrowed.shared_with(range.everything) == :nothing { @is_contradictory = true }
 }
 
 fn Knowledge.range_of(self, field: Text) -> read Range {

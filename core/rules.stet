@@ -1,8 +1,10 @@
 // Ordered rules, of which the first that matches gives the outcome.
 import ./condition { Condition, Facts, MissingFact }
 import ./fold { agrees }
-import ./knowledge { Knowledge }
+import ./search { Premises }
 import ./simplify { simplify }
+
+pub const default_effort = 10_000
 
 pub data Rule<Outcome: Owned + Copy + Equal> { when: Condition, outcome: Outcome }
 
@@ -43,7 +45,10 @@ pub fn RuleSet.decide(self, record: Facts) -> Outcome fails MissingFact {
 
 // Returns the rules that remain once the known facts are filled in. A field that isn't in `known`
 // is left open, while one that's there as null is known to be null.
-pub fn RuleSet.specialize(self, known: Facts) -> RuleSet<Outcome> {
+//
+// `effort` is about how many comparisons may be looked at to show that one rule is dead. It affects
+// how many rules remain, and never an outcome.
+pub fn RuleSet.specialize(self, known: Facts, effort: Size = default_effort) -> RuleSet<Outcome> {
   claim every record: Facts {
     if agrees(record, known) { result.outcome_for(record) == @outcome_for(record) }
   }
@@ -53,7 +58,7 @@ pub fn RuleSet.specialize(self, known: Facts) -> RuleSet<Outcome> {
   }
 
   var remaining = RuleSet { rules: [], otherwise: @otherwise }
-  var unmatched = Knowledge()  // What's known of a record that no rule so far has matched.
+  var unmatched = Premises()  // What's true of a record that no rule so far has matched.
   for at, rule in @rules {
     invariant remaining.otherwise == @otherwise
     invariant every record: Facts {
@@ -62,7 +67,7 @@ pub fn RuleSet.specialize(self, known: Facts) -> RuleSet<Outcome> {
           and if any_matches(remaining.rules, record) {
             remaining.outcome_for(record) == @outcome_for(record)
           } else {
-            unmatched.fits(record)
+            unmatched.fit(record)
           }
       }
     }
@@ -71,17 +76,31 @@ pub fn RuleSet.specialize(self, known: Facts) -> RuleSet<Outcome> {
       if remaining.mentions(field) { @mentions(field) and not known.has(field) }
     }
 
-    when = simplify(fold.fill_in(rule.when, known), unmatched)
-    if when == :constant(true) {
-      return RuleSet { rules: remaining.rules, otherwise: rule.outcome }
-    }
-
-    if when == :constant(false) { continue }
-    unmatched.learn(when, false)
+    if unmatched.knowledge.is_contradictory { break }
+    when = simplify(fold.fill_in(rule.when, known), unmatched.knowledge)
+    if unmatched.rule_out(when, effort) { continue }
+    unmatched.add(fold.opposite(when))
     remaining.rules.push(Rule { when, outcome: rule.outcome })
   }
 
+  // If every record matches some rule, the last one needs no condition.
+  if unmatched.rule_out(:constant(true), effort) and remaining.rules.pop() is some(last) {
+    remaining.otherwise = last.outcome
+  }
+
+  remaining.drop_needless_ending()
   remaining
+}
+
+// Removes the rules at the end that only give what `otherwise` would.
+fn RuleSet.drop_needless_ending(edit self) {
+  claim every record: Facts { @outcome_for(record) == (old self).outcome_for(record) }
+  claim every field: Text {
+    if @mentions(field) { (old self).mentions(field) }
+  }
+
+  last_needed = @rules.find_last_where(rule => rule.outcome != @otherwise)
+  @rules.truncate(if last_needed is some(at) { at + 1 } else { 0 })
 }
 
 spec fn any_matches<Outcome: Owned + Copy + Equal>(rules: [Rule<Outcome>], record: Facts) -> Bool {

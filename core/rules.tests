@@ -41,3 +41,59 @@ test "a rule is tightened by the ones before it" {
   expect remaining("tier == 1 => gold; tier in tiers => paid; else => free", "tiers == [1, 2]")
     == "tier == 1 => gold; tier == 2 => paid; else => free"
 }
+
+test "a rule that an earlier one covers is removed" {
+  expect remaining("a == 1 and b > 2 => x; a == 1 and b > 5 and c == 3 => y; else => z")
+    == "a == 1 and b > 2 => x; else => z"
+}
+
+test "a rule that earlier ones only cover together is removed" {
+  covering = "a == 1 and b == 1 => w; a != 1 and c == 1 => x"
+  expect remaining("{covering}; b == 1 and c == 1 => y; else => z") == "{covering}; else => z"
+  expect remaining("{covering}; b == 1 and c == 2 => y; else => z")
+    == "{covering}; b == 1 and c == 2 => y; else => z"
+}
+
+test "a rule that contradicts itself is removed" {
+  clash = "(a == 1 or b == 1) and (a == 2 or b == 2) and (a == 3 or b == 3)"
+  expect remaining("{clash} => x; else => z") == "else => z"
+}
+
+test "if the rules cover every record, the last becomes the default" {
+  expect remaining("a == 1 and b == 1 => x; a != 1 or b != 1 => y; else => z")
+    == "a == 1 and b == 1 => x; else => y"
+}
+
+test "rules at the end that give the default are removed, and earlier ones aren't" {
+  expect remaining("a == 1 => no; b == 1 => yes; c == 1 => no; d == 1 => no; else => no")
+    == "a == 1 => no; b == 1 => yes; else => no"
+}
+
+test "with no effort, facts are still filled in, and only the search is skipped" {
+  rules = rule_set(
+    "k == 1 => v; a == 1 and b == 1 => w; a == 1 and b == 1 => x; k == 0 => y; c == 1 => x; else => z"
+  )
+
+  expect rules.specialize(facts("k == 0"), effort: 0)
+    == rule_set("a == 1 and b == 1 => w; a == 1 and b == 1 => x; else => y")
+}
+
+// Each pigeon needs a hole of its own, and there's one too few. No search by cases is quick at
+// this.
+fn pigeonhole(holes: Int) -> Text {
+  var parts = List<Text>()
+  for pigeon in 0..=holes {
+    parts.push("(" + List.filled_by(holes, hole => "p{pigeon} == {hole}").join(" or ") + ")")
+    for other in 0..pigeon {
+      for hole in 0..holes { parts.push("(p{pigeon} != {hole} or p{other} != {hole})") }
+    }
+  }
+
+  parts.join(" and ") + " => fits; else => no"
+}
+
+test "a search that's too hard gives up and keeps the rule, unless it's given more effort" {
+  expect rule_set(pigeonhole(12)).specialize(Facts()).rules.size == 1
+  expect rule_set(pigeonhole(5)).specialize(Facts(), effort: 1_000).rules.size == 1
+  expect rule_set(pigeonhole(5)).specialize(Facts(), effort: 1_000_000).rules.size == 0
+}

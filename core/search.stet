@@ -1,0 +1,145 @@
+// Finds out that conditions can't all be true, by trying cases. That can take exponential time, so
+// a search has a limit on its effort, and one that gives up says that they might be.
+import ./condition { Condition, Facts }
+import ./fold { group_is_true }
+import ./knowledge { Knowledge }
+
+// Conditions that are all taken to be true.
+pub type Premises {
+  pub readonly knowledge: Knowledge,
+  // The part of them that Knowledge can't hold.
+  choices: List<Condition>,
+}
+
+pub spec fn Premises.fit(self, record: Facts) -> Bool {
+  @knowledge.fits(record) and group_is_true(true, @choices, record)
+}
+
+pub fn Premises.new() -> Premises {
+  claim every record: Facts { result.fit(record) }
+
+  Premises { knowledge: Knowledge(), choices: [] }
+}
+
+// The condition should be in normal form, or some of it is forgotten.
+pub fn Premises.add(edit self, take condition: Condition) {
+  claim every record: Facts {
+    if (old self).fit(record) and (old condition).is_true(record) { @fit(record) }
+  }
+
+  @knowledge.learn(condition, true)
+  var parts = fold.parts_of(true, condition)
+  parts.retain(is_choice)
+  @choices.append(parts)
+}
+
+// Whether no record can meet both the premises and this condition. `effort` is about how many
+// comparisons it may look at.
+pub fn Premises.rule_out(edit self, condition: Condition, effort: Size) -> Bool {
+  claim identical(self, old self)
+  claim every record: Facts {
+    if result and @fit(record) { not condition.is_true(record) }
+  }
+
+  if condition == :constant(false) or @knowledge.is_contradictory { return true }
+
+  // The condition joins the list for a moment, so that the list needn't be copied.
+  var effort_left = Int(effort)
+  @choices.push(condition)
+  is_ruled_out = is_impossible(@choices, @knowledge, edit effort_left)
+  _ = @choices.pop()
+  is_ruled_out
+}
+
+// allow(may-not-terminate): a call only goes deeper after spending some effort.
+fn is_impossible(conditions: [Condition], take knowledge: Knowledge, edit effort: Int) -> Bool {
+  claim every record: Facts {
+    if result and (old knowledge).fits(record) { not group_is_true(true, conditions, record) }
+  }
+
+  // The newest come first, since they settle the most.
+  var open = List<Condition>(), has_learned = false
+  for condition in reverse conditions {
+    invariant every record: Facts {
+      if (old knowledge).fits(record) and group_is_true(true, conditions, record) {
+        knowledge.fits(record) and group_is_true(true, open, record)
+      }
+    }
+
+    if effort <= 0 { return false }
+    effort -= 1
+    rest = unsettled(condition, knowledge, edit effort)
+    knowledge.learn(rest, true)
+    if knowledge.is_contradictory { return true }
+
+    var parts = fold.parts_of(true, rest)
+    if not parts.all(is_choice) { has_learned = true }
+    parts.retain(is_choice)
+    open.append(parts)
+  }
+
+  first = open.first() else return false
+  if has_learned { return is_impossible(open, knowledge, edit effort) }
+
+  guess = first_comparison(first)
+  var if_true = copy knowledge
+  if_true.learn(guess, true)
+  knowledge.learn(guess, false)
+  is_impossible(open, if_true, edit effort) and is_impossible(open, knowledge, edit effort)
+}
+
+// What's left of a condition without the comparisons whose answers are known.
+fn unsettled(condition: Condition, knowledge: Knowledge, edit effort: Int) -> Condition {
+  claim every record: Facts {
+    if knowledge.fits(record) { result.is_true(record) == condition.is_true(record) }
+  }
+
+  match condition {
+    :compare(comparison) | :negated(:compare(comparison)) => {
+      effort -= 1
+      answer = knowledge.answer_to(comparison) else return condition
+      :constant(answer == (condition is :compare(_)))
+    }
+    :all_of(parts) => unsettled_group(true, parts, knowledge, edit effort)
+    :any_of(parts) => unsettled_group(false, parts, knowledge, edit effort)
+    :constant(_) | :negated(_) => condition
+  }
+}
+
+fn unsettled_group(
+  needs_all: Bool,
+  parts: [Condition],
+  knowledge: Knowledge,
+  edit effort: Int,
+) -> Condition {
+  claim every record: Facts {
+    if knowledge.fits(record) {
+      result.is_true(record) == group_is_true(needs_all, parts, record)
+    }
+  }
+
+  var kept = List<Condition>()
+  for at, part in parts {
+    invariant every record: Facts {
+      if knowledge.fits(record) {
+        group_is_true(needs_all, kept, record) == group_is_true(needs_all, parts[..at], record)
+      }
+    }
+
+    rest = unsettled(part, knowledge, edit effort)
+    if rest == :constant(not needs_all) { return rest }
+    kept.push(rest)
+  }
+
+  fold.group(needs_all, kept)
+}
+
+fn is_choice(condition: Condition) -> Bool { condition is :any_of(_) }
+
+fn first_comparison(condition: Condition) -> Condition {
+  if condition is :all_of([first, ..]) | :any_of([first, ..]) {
+    first_comparison(first)
+  } else {
+    condition
+  }
+}
