@@ -1,6 +1,7 @@
 // Ordered rules, of which the first that matches gives the outcome.
 import ./condition { Condition, Facts, MissingFact }
 import ./fold { agrees }
+import ./knowledge { Knowledge }
 import ./search { Premises }
 import ./simplify { simplify }
 
@@ -105,6 +106,87 @@ fn RuleSet.drop_needless_ending(edit self) {
 
 spec fn any_matches<Outcome: Owned + Copy + Equal>(rules: [Rule<Outcome>], record: Facts) -> Bool {
   any rule in rules { rule.when.is_true(record) }
+}
+
+// Returns one condition on the open fields, which holds just when the rules give the wanted
+// outcome.
+pub fn RuleSet.condition_for(
+  self,
+  wanted: Outcome,
+  known: Facts,
+  effort: Size = default_effort,
+) -> Condition {
+  claim every record: Facts {
+    if agrees(record, known) { result.is_true(record) == (@outcome_for(record) == wanted) }
+  }
+
+  claim every field: Text {
+    if result.mentions(field) { @mentions(field) and not known.has(field) }
+  }
+
+  // The other outcomes needn't be told apart, which lets more rules go.
+  remaining = @asking_for(wanted).specialize(known, effort)
+  simplify(as_condition(remaining.rules, remaining.otherwise), Knowledge())
+}
+
+fn RuleSet.asking_for(self, wanted: Outcome) -> RuleSet<Bool> {
+  claim every record: Facts {
+    result.outcome_for(record) == (@outcome_for(record) == wanted)
+  }
+
+  claim every field: Text {
+    if result.mentions(field) { @mentions(field) }
+  }
+
+  rules = @rules.map(rule => Rule { when: rule.when, outcome: rule.outcome == wanted })
+  RuleSet { rules, otherwise: @otherwise == wanted }
+}
+
+// Taking rules off one at a time gives the shortest condition, but can nest it as deep as the list
+// is long. So a list longer than this is halved.
+const max_chain = 32
+
+// The condition under which these rules say yes.
+// allow(deep-input): a long list is halved, so this goes under 100 calls deep.
+fn as_condition(rules: [Rule<Bool>], otherwise: Bool) -> Condition {
+  decreases (rules.size, Int(otherwise))
+  claim terminates
+  claim every record: Facts {
+    result.is_true(record) == first_outcome(rules, otherwise, record)
+  }
+
+  claim every field: Text {
+    if result.mentions(field) {
+      any rule in rules { rule.when.mentions(field) }
+    }
+  }
+
+  if rules.is_empty() { return :constant(otherwise) }
+  if rules is [rule] and not otherwise {
+    return if rule.outcome { rule.when } else { :constant(false) }
+  }
+
+  // Either the front says yes, or it doesn't say no and the back says yes.
+  middle = if rules.size > max_chain { rules.size / 2 } else { 1 }
+  (front, back) = (rules[..middle], rules[middle..])
+  fold.any_of([
+    as_condition(front, false),
+    fold.all_of([fold.opposite(any_refusal(front)), as_condition(back, otherwise)]),
+  ])
+}
+
+fn any_refusal(rules: [Rule<Bool>]) -> Condition {
+  claim every record: Facts {
+    result.is_true(record) == any rule in rules { not rule.outcome and rule.when.is_true(record) }
+  }
+
+  claim every field: Text {
+    if result.mentions(field) {
+      any rule in rules { rule.when.mentions(field) }
+    }
+  }
+
+  fold.any_of(rules.map(rule => if rule.outcome { :constant(false) } else { rule.when }))
 }
 
 RuleSet<Outcome: Owned + Copy + Equal + Shown> is Shown {

@@ -97,3 +97,44 @@ test "a search that's too hard gives up and keeps the rule, unless it's given mo
   expect rule_set(pigeonhole(5)).specialize(Facts(), effort: 1_000).rules.size == 1
   expect rule_set(pigeonhole(5)).specialize(Facts(), effort: 1_000_000).rules.size == 0
 }
+
+fn condition_for(wanted: Text, rules: Str, known: Str = "") -> Text {
+  "{rule_set(rules).condition_for(wanted, facts(known))}"
+}
+
+test "the condition for an outcome takes in the rules before it" {
+  rules = "a == 1 => no; b == 1 => yes; c == 1 => no; d == 1 => yes; else => no"
+  expect condition_for("yes", rules) == "a != 1 and (b == 1 or (c != 1 and d == 1))"
+  expect condition_for("no", rules) == "a == 1 or (b != 1 and (c == 1 or d != 1))"
+  expect condition_for("yes", rules, "b == 1") == "a != 1"
+}
+
+test "the condition is a constant when the open fields don't matter" {
+  expect condition_for("edit", access, "banned == true") == "false"
+  expect condition_for("edit", access, "banned == false and admin == true") == "true"
+  expect condition_for("no such outcome", access) == "false"
+}
+
+test "a band between rules becomes a range" {
+  bands = "age < 13 => child; age < 20 => teen; else => adult"
+  expect condition_for("teen", bands) == "age >= 13 and age < 20"
+  expect condition_for("adult", bands) == "not (age < 20)"  // A null age is an adult's too.
+}
+
+fn depth(condition: Condition) -> Int {
+  match condition {
+    :all_of(parts) | :any_of(parts) => 1 + (parts.map(depth).max() else 0)
+    :constant(_) | :compare(_) | :negated(_) => 0
+  }
+}
+
+test "a long list of rules that alternate gives a shallow condition" {
+  lines = List.filled_by(200, n => "f{n} == 1 => {if n % 2 == 0 { "yes" } else { "no" }}; ")
+  rules = rule_set(lines.join("") + "else => yes")
+  condition = rules.condition_for("yes", Facts())
+  expect depth(condition) <= 40
+  for first in 0..=200 {
+    record: Facts = Map.of(List.filled_by(200, n => n), n => ("f{n}", :number(Int(n >= first))))
+    expect condition.holds(record) == (first % 2 == 0)
+  }
+}
