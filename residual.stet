@@ -7,6 +7,7 @@ import scan
 
 import ./core/condition
 import ./core/rules
+import ./core/store
 import ./core/syntax
 import ./core/value
 
@@ -20,6 +21,8 @@ pub type MissingFact = condition.MissingFact
 pub type ParseError = scan.ParseError
 pub type Rule<Outcome: Owned + Copy + Equal> = rules.Rule<Outcome>
 pub type RuleSet<Outcome: Owned + Copy + Equal> = rules.RuleSet<Outcome>
+pub type Store = store.Store
+pub type Filter = store.Filter
 
 // Reads a condition such as `doc.owner == user.id or doc.level <= 2`. A value that comes from
 // outside belongs in the facts, and not in this text.

@@ -4,6 +4,7 @@ import ./fold { agrees }
 import ./knowledge { Knowledge }
 import ./search { Premises }
 import ./simplify { simplify }
+import ./store { Filter, Store, split }
 
 pub const default_effort = 10_000
 
@@ -127,6 +128,35 @@ pub fn RuleSet.condition_for(
   // The other outcomes needn't be told apart, which lets more rules go.
   remaining = @asking_for(wanted).specialize(known, effort)
   simplify(as_condition(remaining.rules, remaining.otherwise), Knowledge())
+}
+
+// Returns that same condition in two parts: one for the store, and one to check on what it finds.
+pub fn RuleSet.filter_for(
+  self,
+  wanted: Outcome,
+  known: Facts,
+  store: Store,
+  effort: Size = default_effort,
+) -> Filter {
+  claim every record: Facts {
+    if agrees(record, known) {
+      (result.in_store.is_true(record) and result.afterward.is_true(record))
+        == (@outcome_for(record) == wanted)
+    }
+  }
+
+  claim every field: Text {
+    if result.in_store.mentions(field) or result.afterward.mentions(field) {
+      @mentions(field) and not known.has(field)
+    }
+  }
+
+  claim store.understands(result.in_store)
+  claim if store.understands(@condition_for(wanted, known, effort)) {
+    result.afterward == :constant(true)
+  }
+
+  split(@condition_for(wanted, known, effort), store)
 }
 
 fn RuleSet.asking_for(self, wanted: Outcome) -> RuleSet<Bool> {

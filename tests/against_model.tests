@@ -1,3 +1,5 @@
+import residual { Operator, Store }
+
 import ./model { Constant, Field, Sketch, Verdict }
 
 // `decide` is given only the open fields, so it would fail if a known one were still mentioned.
@@ -24,5 +26,34 @@ test "the condition for an outcome holds of just the records that get it" (
   condition = rules.condition_for(:allow, known)
   for rest in model.fillings(known) {
     expect condition.holds(rest) == (model.outcome(rules, known, rest) == :allow)
+  }
+}
+
+data Abilities {
+  lacks_field: Field?,
+  lacks_operator: Operator?,
+  can_compare_fields: Bool,
+  can_negate: Bool,
+  can_or: Bool,
+}
+
+test "the two parts of a filter let through just the records that qualify" (
+  sketches: [(Sketch, Verdict)],
+  otherwise: Verdict,
+  fact: (Field, Constant)?,
+  abilities: Abilities,
+) {
+  Abilities { lacks_field, lacks_operator, can_compare_fields, can_negate, can_or } = abilities
+  fields = Field.all.filter(field => field != lacks_field).map(field => Text(field.name))
+  operators = Operator.all.filter(operator => operator != lacks_operator)
+  store = Store { fields, operators, can_compare_fields, can_negate, can_or }
+  rules = model.rules_of(sketches, otherwise)
+  known = model.facts_of(fact)
+  filter = rules.filter_for(:allow, known, store)
+  for rest in model.fillings(known) {
+    var stored = copy rest
+    stored.retain((field, _) => fields.has(field))
+    is_kept = filter.in_store.holds(stored) and filter.afterward.holds(rest)
+    expect is_kept == (model.outcome(rules, known, rest) == :allow)
   }
 }

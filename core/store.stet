@@ -1,0 +1,139 @@
+// Splits a condition into a part that a store can evaluate, and a part to check afterward.
+import ./condition { Comparison, Condition, Facts, Operand }
+import ./fold { any_mentions, group_is_true }
+import ./knowledge { Knowledge }
+import ./simplify { simplify }
+import ./value { Operator }
+
+// What a store can evaluate. Every store is taken to have "and".
+pub data Store {
+  fields: List<Text>,
+  operators: List<Operator> = Operator.all,
+  can_compare_fields: Bool = true,
+  // Whether it can find the records that fail a comparison, including those where a field is null.
+  can_negate: Bool = true,
+  can_or: Bool = true,
+}
+
+// A record qualifies if it meets both parts.
+pub data Filter { in_store: Condition, afterward: Condition }
+
+// The terms of the promise that a store is only asked what it can answer.
+pub spec fn Store.understands(self, condition: Condition) -> Bool {
+  match condition {
+    :constant(_) => true
+    :compare(comparison) => @operators.has(comparison.operator)
+      and (every field: Text {
+        if comparison.mentions(field) { @fields.has(field) }
+      })
+      and (@can_compare_fields or comparison.left is :value(_) or comparison.right is :value(_))
+    :negated(inner) => @can_negate and inner is :compare(_) and @understands(inner)
+    :all_of(parts) => every part in parts { @understands(part) }
+    :any_of(parts) => @can_or and every part in parts { @understands(part) }
+  }
+}
+
+// The condition should be in normal form, or less of it goes to the store.
+pub fn split(condition: Condition, store: Store) -> Filter {
+  claim every record: Facts {
+    condition.is_true(record)
+      == (result.in_store.is_true(record) and result.afterward.is_true(record))
+  }
+
+  claim every field: Text {
+    if result.in_store.mentions(field) or result.afterward.mentions(field) {
+      condition.mentions(field)
+    }
+  }
+
+  claim store.understands(result.in_store)
+  claim if store.understands(condition) { result.afterward == :constant(true) }
+
+  if store.can_run(condition) {
+    return Filter { in_store: condition, afterward: :constant(true) }
+  }
+
+  var left_over = fold.parts_of(true, condition)
+  left_over.retain(part => not store.can_run(part))
+
+  // Tightening can bring in another operator, as when a range of one value becomes `==`.
+  loose = store.loosened(condition)
+  tight = simplify(loose, Knowledge())
+  Filter {
+    in_store: if store.can_run(tight) { tight } else { loose },
+    afterward: fold.all_of(left_over),
+  }
+}
+
+// Takes whatever the store can't evaluate to be true. That can only let more records through,
+// because nothing is replaced inside a negation.
+fn Store.loosened(self, condition: Condition) -> Condition {
+  claim @is_looser(result, condition)
+
+  // The parts that are left to the store alone are still in force.
+  claim every record: Facts {
+    if result.is_true(record) and condition is :all_of(parts) {
+      every part in parts {
+        if @understands(part) { part.is_true(record) }
+      }
+    }
+  }
+
+  if @can_run(condition) { return condition }
+  match condition {
+    :all_of(parts) => :all_of(@each_loosened(parts))
+    :any_of(parts) if @can_or => :any_of(@each_loosened(parts))
+    else => :constant(true)
+  }
+}
+
+fn Store.each_loosened(self, parts: [Condition]) -> List<Condition> {
+  claim result.size == parts.size
+  claim every at, part in parts { @is_looser(result[at], part) }
+
+  var loose = List<Condition>()
+  for at, part in parts {
+    invariant loose.size == at and every done in 0..at { @is_looser(loose[done], parts[done]) }
+
+    loose.push(@loosened(part))
+  }
+
+  loose
+}
+
+spec fn Store.is_looser(self, loose: Condition, exact: Condition) -> Bool {
+  @understands(loose)
+    and (every record: Facts {
+      if exact.is_true(record) { loose.is_true(record) }
+    })
+    and (if @understands(exact) { loose == exact })
+    and every field: Text {
+      if loose.mentions(field) { exact.mentions(field) }
+    }
+}
+
+fn Store.can_run(self, condition: Condition) -> Bool {
+  claim result == @understands(condition)
+
+  match condition {
+    :constant(_) => true
+    :compare(comparison) => @can_compare(comparison)
+    :negated(:compare(comparison)) => @can_negate and @can_compare(comparison)
+    :negated(_) => false
+    :all_of(parts) => parts.all(part => @can_run(part))
+    :any_of(parts) => @can_or and parts.all(part => @can_run(part))
+  }
+}
+
+fn Store.can_compare(self, comparison: Comparison) -> Bool {
+  Comparison { left, operator, right } = comparison
+  if left is :field(_) and right is :field(_) and not @can_compare_fields { return false }
+  @operators.has(operator) and @can_read(left) and @can_read(right)
+}
+
+fn Store.can_read(self, operand: Operand) -> Bool {
+  match operand {
+    :field(name) => @fields.has(name)
+    :value(_) => true
+  }
+}
