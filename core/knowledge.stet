@@ -1,13 +1,16 @@
 // What can be taken for granted about a record at some point in a rule set, because of the rules
 // that didn't match and the comparisons nearby. It may forget things, but is never wrong.
-import ./condition { Comparison, Condition, Facts, value_of }
+import ./condition { Comparison, Condition, Facts, Operand, value_of }
 import ./fold
 import ./range { Range, Shared }
+import ./standing { Standing, limits_on_right, standing_of }
 import ./value { Operator, Value }
 
 pub type Knowledge {
   ranges: Map<Text, Range> = Map(),
-  // The answers to comparisons that no range can express.
+  // The ways that one field may still stand to another. Each pair is here in both orders.
+  standings: Map<(Text, Text), List<Standing>> = Map(),
+  // The answers to questions about what a field contains, which neither of those can express.
   answers: Map<Comparison, Bool> = Map(),
   // No record fits all that was learned.
   pub readonly is_contradictory: Bool = false,
@@ -16,6 +19,9 @@ pub type Knowledge {
 pub spec fn Knowledge.fits(self, record: Facts) -> Bool {
   not @is_contradictory
     and (every field, range in @ranges { range.has(value_of(record, field)) })
+    and (every pair, ways in @standings {
+      ways.has(standing_of(value_of(record, pair.0), value_of(record, pair.1)))
+    })
     and every comparison, answer in @answers { comparison.is_true(record) == answer }
 }
 
@@ -69,7 +75,77 @@ fn Knowledge.learn_comparison(edit self, comparison: Comparison, answer: Bool) {
     if operator != :contains { return }
   }
 
+  if comparison is Comparison { left: :field(left), operator, right: :field(right) } {
+    @relate(left, operator, right, answer)
+    @relate(right, operator.mirrored(), left, answer)
+    if operator is not :is_in | :contains { return }
+  }
+
   if @answers.put(comparison, answer) == some(not answer) { @is_contradictory = true }
+}
+
+fn Knowledge.relate(edit self, left: Text, operator: Operator, right: Text, answer: Bool) {
+  claim every record: Facts {
+    if (old self).fits(record)
+        and operator.holds(value_of(record, left), value_of(record, right)) == answer {
+      @fits(record)
+    }
+  }
+
+  ways = @standings_between(left, right).filter(way => way.could_give(operator, answer))
+  @set_standings(left, right, ways)
+}
+
+fn Knowledge.set_standings(edit self, left: Text, right: Text, ways: [Standing]) {
+  claim every record: Facts {
+    if (old self).fits(record)
+        and ways.has(standing_of(value_of(record, left), value_of(record, right))) {
+      @fits(record)
+    }
+  }
+
+  if ways.is_empty() { @is_contradictory = true }
+  if limits_on_right(@range_of(left), ways) is some(limits) { @narrow(right, limits) }
+  @standings[(left, right)] = ways
+}
+
+// Passes what's known of each field's range on to the fields that it was compared with, and so
+// along chains of comparisons. Each pair that it visits takes one from `effort`.
+pub fn Knowledge.propagate(edit self, edit effort: Int) {
+  claim every record: Facts {
+    if (old self).fits(record) { @fits(record) }
+  }
+
+  pairs = @standings.keys()
+  for _ in pairs {  // No chain is longer than this.
+    invariant every record: Facts {
+      if (old self).fits(record) { @fits(record) }
+    }
+
+    if effort <= 0 or @is_contradictory { return }
+    effort -= pairs.size
+    before = copy self
+    for (left, right) in pairs {
+      invariant every record: Facts {
+        if (old self).fits(record) { @fits(record) }
+      }
+
+      @set_standings(left, right, @standings_between(left, right))
+    }
+
+    if self == before { return }
+  }
+}
+
+fn Knowledge.standings_between(self, left: Text, right: Text) -> List<Standing> {
+  claim every record: Facts {
+    if @fits(record) {
+      result.has(standing_of(value_of(record, left), value_of(record, right)))
+    }
+  }
+
+  ways: [Standing] = @standings.get((left, right)) else Standing.all
+  ways.filter(way => way.could_be(@range_of(left), @range_of(right)))
 }
 
 fn Knowledge.narrow(edit self, field: Text, limits: Range) {
@@ -122,7 +198,28 @@ pub fn Knowledge.answer_to(self, comparison: Comparison) -> Bool? {
     if operator != :contains { return none }
   }
 
+  if comparison is Comparison { left: :field(left), operator, right: :field(right) } {
+    ways = @standings_between(left, right)
+    if not ways.any(way => way.could_give(operator, true)) { return false }
+    if not ways.any(way => way.could_give(operator, false)) { return true }
+  }
+
   @answers.get(comparison)
+}
+
+// Replaces a field that can only have one value by that value.
+fn Knowledge.resolved(self, operand: Operand) -> Operand {
+  claim result == operand or result is :value(_)
+  claim every record: Facts {
+    if @fits(record) { result.value_in(record) == operand.value_in(record) }
+  }
+
+  :field(field) = operand else return operand
+  if @range_of(field).shared_with(range.everything) is :only(value) {
+    :value(value)
+  } else {
+    operand
+  }
 }
 
 // The simplest way to say that a comparison has this answer, given what's known.
@@ -138,8 +235,12 @@ pub fn Knowledge.tighten(self, comparison: Comparison, answer: Bool) -> Conditio
   }
 
   if @answer_to(comparison) is some(settled) { return :constant(settled == answer) }
-  Comparison { left: :field(field), operator, right: :value(constant) } =
-    comparison else return fold.fold_comparison(comparison, not answer)
+  Comparison { left, operator, right } = comparison
+  (:field(field), :value(constant)) = (left, right) else {
+    // As `a < b` becomes `b > 5` where `a == 5`.
+    resolved = Comparison { left: @resolved(left), operator, right: @resolved(right) }
+    return fold.fold_comparison(resolved, not answer)
+  }
 
   // As `x <= 5` becomes `x == 5` where `x >= 5`.
   if @passing(field, operator, constant, answer) is :only(value) {

@@ -168,3 +168,55 @@ pub fn Range.is_ordered_with(self, sample: Value) -> Bool {
       and (open.texts is none or sample is :text(_))
   }
 }
+
+// The values that are above some value of this range, or at it too unless `is_strict`.
+pub fn Range.upward(self, is_strict: Bool) -> Range {
+  claim every low: Value {
+    every high: Value {
+      if @has(low)
+          and (low.is_below(high) or (not is_strict and low == high and low.is_ordered())) {
+        result.has(high)
+      }
+    }
+  }
+
+  operator: Operator = if is_strict { :greater } else { :at_least }
+  var open = Open {}
+  if @floor(all_numbers.start) is some(low) { open.numbers = side_of(low, operator, true) }
+  if @floor(all_texts.start) is some(low) { open.texts = side_of(low, operator, true) }
+  :open(open)
+}
+
+// A value that none of the range's values of this kind is below, or none if it has no such values.
+fn Range.floor(self, sample: Value) -> Value? {
+  claim if result is some(low) { low.is_ordered_with(sample) }
+  claim every value: Value {
+    if @has(value) and value.is_ordered_with(sample) {
+      result is some(low) and not value.is_below(low)
+    }
+  }
+
+  match self {
+    :open(open) => {
+      span = try if sample is :number(_) { open.numbers } else { open.texts }
+      if span.start.is_ordered_with(sample) { span.start } else { none }
+    }
+    :listed(values) => {
+      var lowest: Value? = none
+      for value in values {
+        invariant if lowest is some(low) { low.is_ordered_with(sample) }
+        invariant every seen in values {
+          if not _rest.has(seen) and seen.is_ordered_with(sample) {
+            lowest is some(low) and not seen.is_below(low)
+          }
+        }
+
+        if value.is_ordered_with(sample) and not (lowest is some(low) and low.is_below(value)) {
+          lowest = value
+        }
+      }
+
+      lowest
+    }
+  }
+}

@@ -138,3 +138,13 @@ test "a long list of rules that alternate gives a shallow condition" {
     expect condition.holds(record) == (first % 2 == 0)
   }
 }
+
+test "a rule can be dead by a chain of comparisons between fields" {
+  expect remaining(
+    "c < d and b < c and a < b and d < high and a > low => x; else => z",
+    "low == 0 and high == 4",
+  ) == "else => z"
+  expect remaining("a < b and b < c and c < 4 and a > 0 => x; else => z") != "else => z"
+  expect remaining("used < quota => x; used <= 3 and quota >= 5 => y; else => z")
+    == "used < quota => x; else => z"
+}

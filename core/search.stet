@@ -78,6 +78,8 @@ fn is_impossible(conditions: [Condition], take knowledge: Knowledge, edit effort
     open.append(parts)
   }
 
+  knowledge.propagate(edit effort)
+  if knowledge.is_contradictory { return true }
   first = open.first() else return false
   if has_learned { return is_impossible(open, knowledge, edit effort) }
 

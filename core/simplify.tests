@@ -44,3 +44,22 @@ test "a repeated comparison is noticed, even where there's no range" {
   expect simplified("tags contains 1 and tags contains 2") == "tags contains 1 and tags contains 2"
   expect simplified("tags == [1, 2] and tags contains 2") == "tags == [1, 2]"
 }
+
+test "comparisons of the same two fields are weighed against each other" {
+  expect simplified("a < b and b < a") == "false"
+  expect simplified("a <= b and b > a and a != b") == "b > a"
+  expect simplified("a == b or b != a") == "true"
+  expect simplified("a < b or a >= b") == "a < b or a >= b"      // Either could be null.
+  expect simplified("a == b and a <= b") == "a == b and a <= b"  // So could both.
+}
+
+test "two fields' ranges can settle a comparison of them" {
+  expect simplified("a <= 3 and b >= 5 and a < b") == "a <= 3 and b >= 5"
+  expect simplified("a > 10 and a < b and b <= 5") == "false"
+  expect simplified(`a > 1 and b > "x" and a == b`) == "false"
+}
+
+test "a field with one value is replaced by it" {
+  expect simplified("a == 5 and a < b") == "a == 5 and b > 5"
+  expect simplified("a in b and a == 5") == "b contains 5 and a == 5"
+}
