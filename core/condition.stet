@@ -58,6 +58,38 @@ fn Operand.look_up(self, record: Facts) -> read Value fails MissingFact {
   }
 }
 
+// The fields that a record needs for `holds`, such as the columns to fetch.
+pub fn Condition.fields(self) -> Set<Text> {
+  claim every field: Text { result.has(field) == @mentions(field) }
+
+  var fields = Set<Text>()
+  add_fields(edit fields, self)
+  fields
+}
+
+pub fn add_fields(edit fields: Set<Text>, condition: Condition) {
+  claim every field: Text {
+    fields.has(field) == ((old fields).has(field) or condition.mentions(field))
+  }
+
+  match condition {
+    :constant(_) => {}
+    :compare(comparison) => {
+      if comparison.left is :field(name) { fields.add(name) }
+      if comparison.right is :field(name) { fields.add(name) }
+    }
+    :negated(inner) => add_fields(edit fields, inner)
+    :all_of(parts) | :any_of(parts) => for at, part in parts {
+      invariant every field: Text {
+        fields.has(field)
+          == ((old fields).has(field) or parts[..at].any(done => done.mentions(field)))
+      }
+
+      add_fields(edit fields, part)
+    }
+  }
+}
+
 // The package's claims are written in terms of the definitions below, which are never compiled.
 
 // A field that the record lacks reads as null here, only so that every condition has a meaning.

@@ -1,5 +1,5 @@
 // Ordered rules, of which the first that matches gives the outcome.
-import ./condition { Condition, Facts, MissingFact }
+import ./condition { Condition, Facts, MissingFact, add_fields }
 import ./fold { agrees }
 import ./knowledge { Knowledge }
 import ./search { Premises }
@@ -43,6 +43,22 @@ pub fn RuleSet.decide(self, record: Facts) -> Outcome fails MissingFact {
   }
 
   if first is some(at) { @rules[at].outcome } else { @otherwise }
+}
+
+// The fields that a record needs for `decide`.
+pub fn RuleSet.fields(self) -> Set<Text> {
+  claim every field: Text { result.has(field) == @mentions(field) }
+
+  var fields = Set<Text>()
+  for at, rule in @rules {
+    invariant every field: Text {
+      fields.has(field) == @rules[..at].any(done => done.when.mentions(field))
+    }
+
+    add_fields(edit fields, rule.when)
+  }
+
+  fields
 }
 
 // Returns the rules that remain once the known facts are filled in. A field that isn't in `known`

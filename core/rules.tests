@@ -148,3 +148,11 @@ test "a rule can be dead by a chain of comparisons between fields" {
   expect remaining("used < quota => x; used <= 3 and quota >= 5 => y; else => z")
     == "used < quota => x; else => z"
 }
+
+test "the fields that are still needed can be listed" {
+  rules = rule_set(access)
+  expect rules.fields().keys() == ["banned", "admin", "owner", "user"]
+  expect rules.specialize(facts("admin == true")).fields().keys() == ["banned"]
+  expect rules.condition_for("edit", facts("user == 7")).fields().keys()
+    == ["banned", "admin", "owner"]
+}
