@@ -1,4 +1,6 @@
 // Nested conditions on named fields, and what they mean.
+import json { Json }
+
 import ./syntax
 import ./value { Operator, Value }
 
@@ -16,6 +18,8 @@ pub type Condition =
   | negated(Condition)
   | all_of(List<Condition>)
   | any_of(List<Condition>)
+
+Condition is Json
 
 Condition is Shown {
   fn text(self) -> Text { syntax.condition_text(self) }

@@ -1,4 +1,6 @@
 // Ordered rules, of which the first that matches gives the outcome.
+import json { Json }
+
 import ./condition { Condition, Facts, MissingFact, add_fields }
 import ./fold { agrees }
 import ./knowledge { Knowledge }
@@ -11,6 +13,8 @@ pub const default_effort = 10_000
 pub data Rule<Outcome: Owned + Copy + Equal> { when: Condition, outcome: Outcome }
 
 pub data RuleSet<Outcome: Owned + Copy + Equal> { rules: List<Rule<Outcome>>, otherwise: Outcome }
+
+RuleSet<Outcome: Owned + Copy + Equal + Json> is Json
 
 // What a rule set means. The claims here and in other modules are written in terms of it.
 pub spec fn RuleSet.outcome_for(self, record: Facts) -> Outcome {

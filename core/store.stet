@@ -1,4 +1,6 @@
 // Splits a condition into a part that a store can evaluate, and a part to check afterward.
+import json { Json }
+
 import ./condition { Comparison, Condition, Facts, Operand }
 import ./fold { any_mentions, group_is_true }
 import ./knowledge { Knowledge }
@@ -16,7 +18,7 @@ pub data Store {
 }
 
 // A record qualifies if it meets both parts.
-pub data Filter { in_store: Condition, afterward: Condition }
+pub data Filter is Json { in_store: Condition, afterward: Condition }
 
 // The terms of the promise that a store is only asked what it can answer.
 pub spec fn Store.understands(self, condition: Condition) -> Bool {

@@ -1,7 +1,11 @@
 // The values that a fact can have, and the ways to compare two of them.
+import json { Json }
+
 import ./syntax
 
 pub type Value = null | flag(Bool) | number(Int) | text(Text) | list(List<Value>)
+
+Value is Json
 
 Value is Shown {
   fn text(self) -> Text { syntax.value_text(self) }
