@@ -31,6 +31,53 @@ pub fn Knowledge.new() -> Knowledge {
   Knowledge {}
 }
 
+// A copy of just the part that bears on these conditions, which is often far less than the whole.
+pub fn Knowledge.about(self, conditions: [Condition]) -> Knowledge {
+  claim every record: Facts {
+    if @fits(record) { result.fits(record) }
+  }
+
+  var part = Knowledge()
+  part.copy_about(conditions, self)
+  part
+}
+
+fn Knowledge.copy_about(edit self, conditions: [Condition], whole: Knowledge) {
+  claim every record: Facts {
+    if (old self).fits(record) and whole.fits(record) { @fits(record) }
+  }
+
+  for condition in conditions {
+    invariant every record: Facts {
+      if (old self).fits(record) and whole.fits(record) { @fits(record) }
+    }
+
+    match condition {
+      :compare(comparison) | :negated(:compare(comparison)) => @copy_for(comparison, whole)
+      :all_of(parts) | :any_of(parts) => @copy_about(parts, whole)
+      :constant(_) | :negated(_) => {}
+    }
+  }
+}
+
+fn Knowledge.copy_for(edit self, comparison: Comparison, whole: Knowledge) {
+  claim every record: Facts {
+    if (old self).fits(record) and whole.fits(record) { @fits(record) }
+  }
+
+  if whole.answers.get(comparison) is some(answer) { @answers[comparison] = answer }
+  :field(left) = comparison.left else return
+  @copy_range(left, whole)
+  :field(right) = comparison.right else return
+  @copy_range(right, whole)
+  if whole.standings.get((left, right)) is some(ways) { @standings[(left, right)] = ways }
+  if whole.standings.get((right, left)) is some(ways) { @standings[(right, left)] = ways }
+}
+
+fn Knowledge.copy_range(edit self, field: Text, whole: Knowledge) {
+  if not @ranges.has(field) and whole.ranges.get(field) is some(range) { @ranges[field] = range }
+}
+
 // Notes that a condition has this answer. It learns nothing from a choice, such as a true "or".
 pub fn Knowledge.learn(edit self, condition: Condition, answer: Bool) {
   claim every record: Facts {
@@ -145,6 +192,7 @@ fn Knowledge.standings_between(self, left: Text, right: Text) -> List<Standing> 
   }
 
   ways: [Standing] = @standings.get((left, right)) else Standing.all
+  if not @ranges.has(left) and not @ranges.has(right) { return ways }
   ways.filter(way => way.could_be(@range_of(left), @range_of(right)))
 }
 
@@ -193,6 +241,9 @@ pub fn Knowledge.answer_to(self, comparison: Comparison) -> Bool? {
   }
 
   if comparison is Comparison { left: :field(field), operator, right: :value(constant) } {
+    // This is most of what a search asks, and can usually be told without building a range.
+    if operator == :equal and not (try @ranges.get(field)).has(constant) { return false }
+
     if @passing(field, operator, constant, true) == :nothing { return false }
     if @passing(field, operator, constant, false) == :nothing { return true }
     if operator != :contains { return none }

@@ -68,7 +68,7 @@ fn sweep_group(needs_all: Bool, parts: [Condition], knowledge: Knowledge) -> Con
     if result.mentions(field) { any_mentions(parts, field) }
   }
 
-  var assumed = copy knowledge, kept = List<Condition>()
+  var assumed = knowledge.about(parts), kept = List<Condition>()
   for at, part in reverse parts {
     invariant every record: Facts {
       if knowledge.fits(record) {
