@@ -25,7 +25,7 @@ pub table Operator | symbol: Str {
 
 // Only numbers and texts have an order, and each only among their own kind. Texts go by their
 // bytes.
-pub fn Value.is_below(self, other: Value) -> Bool {
+internal fn Value.is_below(self, other: Value) -> Bool {
   match (self, other) {
     (:number(a), :number(b)) => a < b
     (:text(a), :text(b)) => a < b
@@ -33,13 +33,13 @@ pub fn Value.is_below(self, other: Value) -> Bool {
   }
 }
 
-pub fn Value.is_ordered(self) -> Bool { self is :number(_) | :text(_) }
+internal fn Value.is_ordered(self) -> Bool { self is :number(_) | :text(_) }
 
-pub fn Value.is_ordered_with(self, other: Value) -> Bool {
+internal fn Value.is_ordered_with(self, other: Value) -> Bool {
   (self, other) is (:number(_), :number(_)) | (:text(_), :text(_))
 }
 
-pub fn Operator.is_ordering(self) -> Bool { self is :less | :at_most | :greater | :at_least }
+internal fn Operator.is_ordering(self) -> Bool { self is :less | :at_most | :greater | :at_least }
 
 // Any two values can be compared, and one that makes no sense, such as `null < 5`, is false.
 pub fn Operator.holds(self, left: Value, right: Value) -> Bool {
@@ -55,7 +55,7 @@ pub fn Operator.holds(self, left: Value, right: Value) -> Bool {
 }
 
 // The operator that says the same when the two sides change places.
-pub fn Operator.mirrored(self) -> Operator {
+internal fn Operator.mirrored(self) -> Operator {
   claim every left: Value {
     every right: Value { result.holds(right, left) == @holds(left, right) }
   }
@@ -72,7 +72,7 @@ pub fn Operator.mirrored(self) -> Operator {
 }
 
 // The operator that gives the other answer, for two numbers or two texts.
-pub fn Operator.complement(self) -> Operator? {
+internal fn Operator.complement(self) -> Operator? {
   claim every left: Value {
     every right: Value {
       if result is some(other) and left.is_ordered_with(right) {
