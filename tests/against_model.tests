@@ -1,4 +1,4 @@
-import residual { Operator, Store }
+import residual { Condition, Operator, Store }
 
 import ./model { Constant, Field, Sketch, Verdict }
 
@@ -29,6 +29,16 @@ test "the condition for an outcome holds of just the records that get it" (
   }
 }
 
+// The README promises this shape to whoever turns a condition into a query.
+fn has_fields_on_left(condition: Condition) -> Bool {
+  match condition {
+    :constant(_) => true
+    :compare(comparison) | :negated(:compare(comparison)) => comparison.left is :field(_)
+    :negated(_) => false
+    :all_of(parts) | :any_of(parts) => parts.all(has_fields_on_left)
+  }
+}
+
 data Abilities {
   lacks_field: Field?,
   lacks_operator: Operator?,
@@ -50,6 +60,7 @@ test "the two parts of a filter let through just the records that qualify" (
   rules = model.rules_of(sketches, otherwise)
   known = model.facts_of(fact)
   filter = rules.filter_for(:allow, known, store)
+  expect has_fields_on_left(filter.in_store)
   for rest in model.fillings(known) {
     var stored = copy rest
     stored.retain((field, _) => fields.has(field))
