@@ -6,6 +6,7 @@
   times as a count.
 - **What does a comparison with null, or of two kinds of value, give?** Here it's true or false, and
   never SQL's "unknown". So `not (age < 18)` holds for a null age, and `age >= 18` doesn't.
+  Null equals null, so `owner == user.id` holds of an ownerless record for a user whose id is null.
 - **Must every dead rule be removed?** Finding them all can take exponential time. Here the search
   has a limit that the caller can raise, and a rule that it can't show to be dead is kept.
 
@@ -16,3 +17,12 @@
 4. A record passes both parts of a filter only if my rules give it the outcome that I chose.
 5. The store is never asked for something that I said it can't do.
 6. A fact that I forgot to give is never guessed.
+
+## Other rules that a user would notice
+- Rules keep their order, but a later one may leave out what the earlier ones have settled. So a
+  remaining rule isn't meant to be read alone.
+- A rule that every remaining record matches becomes the default, and rules at the end that give the
+  default's outcome are removed. To know which rule decided, put its name in its outcome.
+- A record needs every field that's mentioned, even one that wouldn't change its answer.
+- A field's name is only a name: `doc.owner` isn't looked up inside `doc`.
+- `parse` refuses parentheses, lists and `not` that nest more than 200 deep.
