@@ -87,7 +87,10 @@ pub fn passes_filter(
         and filter.afterward.is_true(rest) == filter.afterward.is_true(whole)
     }
   } by {
+    // Neither part mentions a known field, and the two records differ in no other.
     reads_only_what_it_mentions(filter.in_store, rest, whole)
+
+    // The same goes for this part.
     reads_only_what_it_mentions(filter.afterward, rest, whole)
   }
 

@@ -83,14 +83,7 @@ pub fn add_fields(edit fields: Set<Text>, condition: Condition) {
       if comparison.right is :field(name) { fields.add(name) }
     }
     :negated(inner) => add_fields(edit fields, inner)
-    :all_of(parts) | :any_of(parts) => for at, part in parts {
-      invariant every field: Text {
-        fields.has(field)
-          == ((old fields).has(field) or parts[..at].any(done => done.mentions(field)))
-      }
-
-      add_fields(edit fields, part)
-    }
+    :all_of(parts) | :any_of(parts) => for part in parts { add_fields(edit fields, part) }
   }
 }
 

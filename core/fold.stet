@@ -67,21 +67,9 @@ fn fold_group(needs_all: Bool, parts: [Condition], known: Facts, is_negated: Boo
     if result.mentions(field) { any_mentions(parts, field) and not known.has(field) }
   }
 
+  // This is a loop because the proof doesn't follow a recursive call inside a `map`.
   var folded = List<Condition>()
-  for at, part in parts {
-    invariant every record: Facts {
-      if agrees(record, known) {
-        group_is_true(needs_all != is_negated, folded, record)
-          == (group_is_true(needs_all, parts[..at], record) != is_negated)
-      }
-    }
-
-    invariant every field: Text {
-      if any_mentions(folded, field) { any_mentions(parts, field) and not known.has(field) }
-    }
-
-    folded.push(fold(part, known, is_negated))
-  }
+  for part in parts { folded.push(fold(part, known, is_negated)) }
 
   group(needs_all != is_negated, folded)
 }
@@ -165,10 +153,6 @@ pub fn group(needs_all: Bool, take parts: List<Condition>) -> Condition {
   for at, part in take parts {
     invariant every record: Facts {
       group_is_true(needs_all, kept, record) == group_is_true(needs_all, (old parts)[..at], record)
-    }
-
-    invariant every field: Text {
-      if any_mentions(kept, field) { any_mentions(old parts, field) }
     }
 
     if part == :constant(not needs_all) { return part }

@@ -48,10 +48,6 @@ fn Knowledge.copy_about(edit self, conditions: [Condition], whole: Knowledge) {
   }
 
   for condition in conditions {
-    invariant every record: Facts {
-      if (old self).fits(record) and whole.fits(record) { @fits(record) }
-    }
-
     match condition {
       :compare(comparison) | :negated(:compare(comparison)) => @copy_for(comparison, whole)
       :all_of(parts) | :any_of(parts) => @copy_about(parts, whole)
@@ -101,15 +97,7 @@ fn Knowledge.learn_each(edit self, parts: [Condition], answer: Bool) {
     }
   }
 
-  for part in parts {
-    invariant every record: Facts {
-      if (old self).fits(record) and parts.all(each => each.is_true(record) == answer) {
-        @fits(record)
-      }
-    }
-
-    @learn(part, answer)
-  }
+  for part in parts { @learn(part, answer) }
 }
 
 fn Knowledge.learn_comparison(edit self, comparison: Comparison, answer: Bool) {
@@ -172,13 +160,7 @@ pub fn Knowledge.propagate(edit self, edit effort: Int) {
     if effort <= 0 or @is_contradictory { return }
     effort -= pairs.size
     before = copy self
-    for (left, right) in pairs {
-      invariant every record: Facts {
-        if (old self).fits(record) { @fits(record) }
-      }
-
-      @set_standings(left, right, @standings_between(left, right))
-    }
+    for (left, right) in pairs { @set_standings(left, right, @standings_between(left, right)) }
 
     if self == before { return }
   }

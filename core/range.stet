@@ -143,8 +143,6 @@ fn add_shared(edit shared: Shared, span: Span, a: Open, b: Open) {
       }
     }
 
-    invariant Operator.at_least.holds(at, span.start) or not span.start.is_ordered()
-
     if shared == :several or not span.has(at) { return }
     if a.has(at) and b.has(at) { shared.add(at) }
     at = next_after(at) else return

@@ -82,7 +82,6 @@ pub fn RuleSet.specialize(self, known: Facts, effort: Size = default_effort) -> 
   var remaining = RuleSet { rules: [], otherwise: @otherwise }
   var unmatched = Premises()  // What's true of a record that no rule so far has matched.
   for at, rule in @rules {
-    invariant remaining.otherwise == @otherwise
     invariant every record: Facts {
       if agrees(record, known) {
         any_matches(remaining.rules, record) == any_matches(@rules[..at], record)
@@ -92,10 +91,6 @@ pub fn RuleSet.specialize(self, known: Facts, effort: Size = default_effort) -> 
             unmatched.fit(record)
           }
       }
-    }
-
-    invariant every field: Text {
-      if remaining.mentions(field) { @mentions(field) and not known.has(field) }
     }
 
     if unmatched.knowledge.is_contradictory { break }

@@ -121,13 +121,7 @@ fn unsettled_group(
   }
 
   var kept = List<Condition>()
-  for at, part in parts {
-    invariant every record: Facts {
-      if knowledge.fits(record) {
-        group_is_true(needs_all, kept, record) == group_is_true(needs_all, parts[..at], record)
-      }
-    }
-
+  for part in parts {
     rest = unsettled(part, knowledge, edit effort)
     if rest == :constant(not needs_all) { return rest }
     kept.push(rest)

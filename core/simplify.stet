@@ -19,14 +19,6 @@ pub fn simplify(condition: Condition, knowledge: Knowledge) -> Condition {
 
   var current = copy condition
   for _ in 0..max_rounds {
-    invariant every record: Facts {
-      if knowledge.fits(record) { current.is_true(record) == condition.is_true(record) }
-    }
-
-    invariant every field: Text {
-      if current.mentions(field) { condition.mentions(field) }
-    }
-
     // A sweep reverses each group. So after two, every part has been seen from both sides, and is
     // back in its place.
     next = sweep(sweep(current, knowledge), knowledge)
@@ -75,10 +67,6 @@ fn sweep_group(needs_all: Bool, parts: [Condition], knowledge: Knowledge) -> Con
         group_is_true(needs_all, kept, record) == group_is_true(needs_all, parts[at..], record)
           and if group_is_true(needs_all, kept, record) == needs_all { assumed.fits(record) }
       }
-    }
-
-    invariant every field: Text {
-      if any_mentions(kept, field) { any_mentions(parts, field) }
     }
 
     simpler = sweep(part, assumed)

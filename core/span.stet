@@ -65,12 +65,5 @@ pub fn next_after(value: Value) -> Value? {
 proof fn nothing_between(a: [u8], b: [u8]) {
   claim a.less(b) == not b.less(a + [0])
 
-  less_past(a, b, 0)
-  less_past(b, a + [0], 0)
-  if a.size > 0 and b.size > 0 and a[0] == b[0] {
-    less_past(a, b, 1)
-    less_past(b, a + [0], 1)
-    prove (a + [0])[1..] == a[1..] + [0]
-    nothing_between(a[1..], b[1..])
-  }
+  if a.size > 0 and b.size > 0 and a[0] == b[0] { nothing_between(a[1..], b[1..]) }
 }

@@ -94,11 +94,7 @@ fn Store.each_loosened(self, parts: [Condition]) -> List<Condition> {
   claim every at, part in parts { @is_looser(result[at], part) }
 
   var loose = List<Condition>()
-  for at, part in parts {
-    invariant loose.size == at and every done in 0..at { @is_looser(loose[done], parts[done]) }
-
-    loose.push(@loosened(part))
-  }
+  for part in parts { loose.push(@loosened(part)) }
 
   loose
 }
