@@ -1,9 +1,12 @@
 // The package's promises, stated of the calls that a user makes. This file is only here for its
 // proofs, and can't be imported.
+part proofs/comparing
+
 import ./core/condition { Condition, Facts, value_of }
 import ./core/fold { agrees }
 import ./core/rules { RuleSet }
 import ./core/store { Store }
+import ./core/value { Operator, Value }
 
 // `whole` has the known facts, and takes every other field from `rest`. So `rest` needn't have the
 // known fields, and is ignored where it does.
