@@ -37,7 +37,7 @@ pub fn Constant.value(self) -> Value {
   }
 }
 
-fn compared(left: Operand, operator: Operator, right: Operand) -> Condition {
+pub fn compared(left: Operand, operator: Operator, right: Operand) -> Condition {
   :compare(Comparison { left, operator, right })
 }
 
@@ -125,13 +125,13 @@ fn read_from(operand: Operand, known: Facts, rest: Facts) -> read Value {
   }
 }
 
-fn passes(left: Value, operator: Operator, right: Value) -> Bool {
+pub fn passes(left: Value, operator: Operator, right: Value) -> Bool {
   match (left, operator, right) {
     (_, :equal, _) => left == right
     (item, :is_in, :list(items)) | (:list(items), :contains, item) =>
       items.any(each => each == item)
     (:number(x), _, :number(y)) => is_in_order(x, operator, y)
-    (:text(x), _, :text(y)) => is_in_order(x, operator, y)
+    (:text(x), _, :text(y)) => is_in_order(x.bytes, operator, y.bytes)
     else => false
   }
 }
