@@ -126,6 +126,21 @@ pub spec fn Condition.mentions(self, field: Text) -> Bool {
   }
 }
 
+// The form of every condition that the package returns. Only comparisons are negated, each has a
+// field on its left, and a group has at least two parts, none of which is a constant or a group of
+// its own kind.
+pub spec fn Condition.is_normal(self) -> Bool {
+  match self {
+    :constant(_) => true
+    :compare(comparison) | :negated(:compare(comparison)) => comparison.left is :field(_)
+    :negated(_) => false
+    :all_of(parts) => parts.size >= 2
+      and every part in parts { part.is_normal() and part is not :constant(_) | :all_of(_) }
+    :any_of(parts) => parts.size >= 2
+      and every part in parts { part.is_normal() and part is not :constant(_) | :any_of(_) }
+  }
+}
+
 pub spec fn Condition.is_covered_by(self, record: Facts) -> Bool {
   every field: Text {
     if @mentions(field) { record.has(field) }

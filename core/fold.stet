@@ -1,8 +1,7 @@
-// Puts known facts into a condition, and folds the constants that result.
-//
-// What comes out is in normal form: only comparisons are negated, each has a field on its left, and
-// a group has at least two parts, none of which is a constant or a group of its own kind.
+// Puts known facts into a condition, and folds the constants that result. What comes out is in
+// normal form, as `Condition.is_normal` defines it.
 import ./condition { Comparison, Condition, Facts, Operand, value_of }
+import ./store { Store }
 
 // Whether this record is one way of filling in the fields that aren't known.
 pub spec fn agrees(record: Facts, known: Facts) -> Bool {
@@ -20,6 +19,8 @@ pub fn fill_in(condition: Condition, known: Facts) -> Condition {
     if result.mentions(field) { condition.mentions(field) and not known.has(field) }
   }
 
+  claim result.is_normal()
+
   fold(condition, known, is_negated: false)
 }
 
@@ -29,6 +30,8 @@ pub fn opposite(condition: Condition) -> Condition {
   claim every field: Text {
     if result.mentions(field) { condition.mentions(field) }
   }
+
+  claim result.is_normal()
 
   fold(condition, Facts(), is_negated: true)
 }
@@ -43,6 +46,8 @@ fn fold(condition: Condition, known: Facts, is_negated: Bool) -> Condition {
   claim every field: Text {
     if result.mentions(field) { condition.mentions(field) and not known.has(field) }
   }
+
+  claim result.is_normal()
 
   match condition {
     :constant(answer) => :constant(answer != is_negated)
@@ -67,6 +72,8 @@ fn fold_group(needs_all: Bool, parts: [Condition], known: Facts, is_negated: Boo
     if result.mentions(field) { any_mentions(parts, field) and not known.has(field) }
   }
 
+  claim result.is_normal()
+
   // This is a loop because the proof doesn't follow a recursive call inside a `map`.
   var folded = List<Condition>()
   for part in parts { folded.push(fold(part, known, is_negated)) }
@@ -90,6 +97,8 @@ pub fn fold_comparison(take comparison: Comparison, is_negated: Bool) -> Conditi
   claim every field: Text {
     if result.mentions(field) { (old comparison).mentions(field) }
   }
+
+  claim result.is_normal()
 
   var plain = with_field_first(comparison)
   if fixed_answer(plain) is some(answer) { return :constant(answer != is_negated) }
@@ -138,6 +147,20 @@ pub spec fn any_mentions(parts: [Condition], field: Text) -> Bool {
   any part in parts { part.mentions(field) }
 }
 
+pub spec fn are_normal(parts: [Condition]) -> Bool {
+  every part in parts { part.is_normal() }
+}
+
+// Whether this may be a part of an "and" in normal form if `needs_all`, or else of an "or".
+spec fn can_join(needs_all: Bool, part: Condition) -> Bool {
+  part.is_normal()
+    and if needs_all {
+      part is not :constant(_) | :all_of(_)
+    } else {
+      part is not :constant(_) | :any_of(_)
+    }
+}
+
 // Joins parts that are in normal form by "and" if `needs_all`, or else by "or". The two are mirror
 // images: a part whose answer is `needs_all` makes no difference, and any other decides the group.
 pub fn group(needs_all: Bool, take parts: List<Condition>) -> Condition {
@@ -149,10 +172,25 @@ pub fn group(needs_all: Bool, take parts: List<Condition>) -> Condition {
     if result.mentions(field) { any_mentions(old parts, field) }
   }
 
+  claim if are_normal(old parts) { result.is_normal() }
+  claim every store: Store {
+    if store.understands_each(old parts) and (needs_all or store.can_or) {
+      store.understands(result)
+    }
+  }
+
   var kept = List<Condition>()
   for at, part in take parts {
     invariant every record: Facts {
       group_is_true(needs_all, kept, record) == group_is_true(needs_all, (old parts)[..at], record)
+    }
+
+    invariant if are_normal(old parts) {
+      every member in kept { can_join(needs_all, member) }
+    }
+
+    invariant every store: Store {
+      if store.understands_each(old parts) { store.understands_each(kept) }
     }
 
     if part == :constant(not needs_all) { return part }
@@ -173,6 +211,8 @@ pub fn parts_of(needs_all: Bool, take condition: Condition) -> List<Condition> {
   claim every field: Text {
     any_mentions(result, field) == (old condition).mentions(field)
   }
+
+  claim if (old condition).is_normal() { are_normal(result) }
 
   match take condition {
     :constant(answer) if answer == needs_all => []

@@ -267,6 +267,8 @@ pub fn Knowledge.tighten(self, comparison: Comparison, answer: Bool) -> Conditio
     if result.mentions(field) { comparison.mentions(field) }
   }
 
+  claim result.is_normal()
+
   if @answer_to(comparison) is some(settled) { return :constant(settled == answer) }
   Comparison { left, operator, right } = comparison
   (:field(field), :value(constant)) = (left, right) else {
@@ -301,6 +303,8 @@ fn compare(field: Text, operator: Operator, take constant: Value, answer: Bool) 
   claim every other: Text {
     if result.mentions(other) { other == field }
   }
+
+  claim result.is_normal()
 
   comparison = Comparison { left: :field(field), operator, right: :value(constant) }
   fold.fold_comparison(comparison, not answer)

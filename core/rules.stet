@@ -79,6 +79,8 @@ pub fn RuleSet.specialize(self, known: Facts, effort: Size = default_effort) -> 
     if result.mentions(field) { @mentions(field) and not known.has(field) }
   }
 
+  claim are_normal(result.rules)
+
   var remaining = RuleSet { rules: [], otherwise: @otherwise }
   var unmatched = Premises()  // What's true of a record that no rule so far has matched.
   for at, rule in @rules {
@@ -116,12 +118,18 @@ fn RuleSet.drop_needless_ending(edit self) {
     if @mentions(field) { (old self).mentions(field) }
   }
 
+  claim if are_normal(old @rules) { are_normal(@rules) }
+
   last_needed = @rules.find_last_where(rule => rule.outcome != @otherwise)
   @rules.truncate(if last_needed is some(at) { at + 1 } else { 0 })
 }
 
 spec fn any_matches<Outcome: Owned + Copy + Equal>(rules: [Rule<Outcome>], record: Facts) -> Bool {
   any rule in rules { rule.when.is_true(record) }
+}
+
+pub spec fn are_normal<Outcome: Owned + Copy + Equal>(rules: [Rule<Outcome>]) -> Bool {
+  every rule in rules { rule.when.is_normal() }
 }
 
 // Returns one condition on the open fields, which holds just when the rules give the wanted
@@ -139,6 +147,8 @@ pub fn RuleSet.condition_for(
   claim every field: Text {
     if result.mentions(field) { @mentions(field) and not known.has(field) }
   }
+
+  claim result.is_normal()
 
   // The other outcomes needn't be told apart, which lets more rules go.
   remaining = @asking_for(wanted).specialize(known, effort)
@@ -166,6 +176,7 @@ pub fn RuleSet.filter_for(
     }
   }
 
+  claim result.in_store.is_normal() and result.afterward.is_normal()
   claim store.understands(result.in_store)
   claim if store.understands(@condition_for(wanted, known, effort)) {
     result.afterward == :constant(true)
@@ -206,6 +217,8 @@ fn as_condition(rules: [Rule<Bool>], otherwise: Bool) -> Condition {
     }
   }
 
+  claim if are_normal(rules) { result.is_normal() }
+
   if rules.is_empty() { return :constant(otherwise) }
   if rules is [rule] and not otherwise {
     return if rule.outcome { rule.when } else { :constant(false) }
@@ -230,6 +243,8 @@ fn any_refusal(rules: [Rule<Bool>]) -> Condition {
       any rule in rules { rule.when.mentions(field) }
     }
   }
+
+  claim if are_normal(rules) { result.is_normal() }
 
   fold.any_of(rules.map(rule => if rule.outcome { :constant(false) } else { rule.when }))
 }

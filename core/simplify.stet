@@ -1,6 +1,6 @@
 // Tightens a condition, by simplifying each part in the light of its neighbors.
 import ./condition { Condition, Facts }
-import ./fold { any_mentions, group_is_true }
+import ./fold { any_mentions, are_normal, group_is_true }
 import ./knowledge { Knowledge }
 
 // A round can leave something for the next to tidy, but seldom for a third. Stopping early only
@@ -16,6 +16,8 @@ pub fn simplify(condition: Condition, knowledge: Knowledge) -> Condition {
   claim every field: Text {
     if result.mentions(field) { condition.mentions(field) }
   }
+
+  claim if condition.is_normal() { result.is_normal() }
 
   var current = copy condition
   for _ in 0..max_rounds {
@@ -38,6 +40,8 @@ fn sweep(condition: Condition, knowledge: Knowledge) -> Condition {
     if result.mentions(field) { condition.mentions(field) }
   }
 
+  claim if condition.is_normal() { result.is_normal() }
+
   match condition {
     :compare(comparison) => knowledge.tighten(comparison, true)
     :negated(:compare(comparison)) => knowledge.tighten(comparison, false)
@@ -59,6 +63,8 @@ fn sweep_group(needs_all: Bool, parts: [Condition], knowledge: Knowledge) -> Con
   claim every field: Text {
     if result.mentions(field) { any_mentions(parts, field) }
   }
+
+  claim if are_normal(parts) { result.is_normal() }
 
   var assumed = knowledge.about(parts), kept = List<Condition>()
   for at, part in reverse parts {

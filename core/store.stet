@@ -35,6 +35,10 @@ pub spec fn Store.understands(self, condition: Condition) -> Bool {
   }
 }
 
+pub spec fn Store.understands_each(self, parts: [Condition]) -> Bool {
+  every part in parts { @understands(part) }
+}
+
 // The condition should be in normal form, or less of it goes to the store.
 pub fn split(condition: Condition, store: Store) -> Filter {
   claim every record: Facts {
@@ -48,6 +52,7 @@ pub fn split(condition: Condition, store: Store) -> Filter {
     }
   }
 
+  claim if condition.is_normal() { result.in_store.is_normal() and result.afterward.is_normal() }
   claim store.understands(result.in_store)
   claim if store.understands(condition) { result.afterward == :constant(true) }
 
@@ -83,8 +88,8 @@ fn Store.loosened(self, condition: Condition) -> Condition {
 
   if @can_run(condition) { return condition }
   match condition {
-    :all_of(parts) => :all_of(@each_loosened(parts))
-    :any_of(parts) if @can_or => :any_of(@each_loosened(parts))
+    :all_of(parts) => fold.all_of(@each_loosened(parts))
+    :any_of(parts) if @can_or => fold.any_of(@each_loosened(parts))
     else => :constant(true)
   }
 }
@@ -105,6 +110,7 @@ spec fn Store.is_looser(self, loose: Condition, exact: Condition) -> Bool {
       if exact.is_true(record) { loose.is_true(record) }
     })
     and (if @understands(exact) { loose == exact })
+    and (if exact.is_normal() { loose.is_normal() })
     and every field: Text {
       if loose.mentions(field) { exact.mentions(field) }
     }

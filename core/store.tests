@@ -37,3 +37,8 @@ test "a store isn't given what it can't do" {
   expect parts(text, Store { ..table_ab, operators: [:equal, :less] }).1 == "b in [3, 4]"
   expect parts(text, Store { fields: [] }) == ("true", text)
 }
+
+test "a store's part that can't be tightened is still left without constants" {
+  store = Store { ..table_ab, operators: [:at_least, :at_most] }
+  expect parts("a >= 5 and x == 1 and a <= 5", store) == ("a >= 5 and a <= 5", "x == 1")
+}
