@@ -179,6 +179,17 @@ pub fn group(needs_all: Bool, take parts: List<Condition>) -> Condition {
     }
   }
 
+  // Parts that need no folding are kept as they are.
+  spec are_ready = every part in old parts { can_join(needs_all, part) }
+
+  claim if are_ready and needs_all {
+    match old parts {
+      [] => result == :constant(true)
+      [only] => result == only
+      else => result is :all_of(joined) and joined == old parts
+    }
+  }
+
   var kept = List<Condition>()
   for at, part in take parts {
     invariant every record: Facts {
@@ -189,6 +200,7 @@ pub fn group(needs_all: Bool, take parts: List<Condition>) -> Condition {
       every member in kept { can_join(needs_all, member) }
     }
 
+    invariant if are_ready { kept == (old parts)[..at] }
     invariant every store: Store {
       if store.understands_each(old parts) { store.understands_each(kept) }
     }

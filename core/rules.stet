@@ -182,6 +182,15 @@ pub fn RuleSet.filter_for(
     result.afterward == :constant(true)
   }
 
+  // The store does all that it can, so it fetches no more than it must and nothing is left to the
+  // second part that it could have checked.
+  claim every record: Facts {
+    result.in_store.is_true(record)
+      == store.must_fetch(@condition_for(wanted, known, effort), record)
+  }
+
+  claim not store.understands_a_part_of(result.afterward)
+
   split(@condition_for(wanted, known, effort), store)
 }
 

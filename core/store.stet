@@ -39,6 +39,27 @@ pub spec fn Store.understands_each(self, parts: [Condition]) -> Bool {
   every part in parts { @understands(part) }
 }
 
+// Whether the condition would be true if all that the store can't evaluate were. If so, the record
+// has to be fetched to find out.
+pub spec fn Store.must_fetch(self, condition: Condition, record: Facts) -> Bool {
+  claim if @understands(condition) { result == condition.is_true(record) }
+
+  match condition {
+    :all_of(parts) => every part in parts { @must_fetch(part, record) }
+    :any_of(parts) if @can_or => any part in parts { @must_fetch(part, record) }
+    else => not @understands(condition) or condition.is_true(record)
+  }
+}
+
+// Whether the store could have checked this condition, or one of the parts that "and" joins in it.
+pub spec fn Store.understands_a_part_of(self, condition: Condition) -> Bool {
+  match condition {
+    :constant(_) => false
+    :all_of(parts) => any part in parts { @understands(part) }
+    else => @understands(condition)
+  }
+}
+
 // The condition should be in normal form, or less of it goes to the store.
 pub fn split(condition: Condition, store: Store) -> Filter {
   claim every record: Facts {
@@ -55,6 +76,11 @@ pub fn split(condition: Condition, store: Store) -> Filter {
   claim if condition.is_normal() { result.in_store.is_normal() and result.afterward.is_normal() }
   claim store.understands(result.in_store)
   claim if store.understands(condition) { result.afterward == :constant(true) }
+  claim every record: Facts {
+    result.in_store.is_true(record) == store.must_fetch(condition, record)
+  }
+
+  claim if condition.is_normal() { not store.understands_a_part_of(result.afterward) }
 
   if store.can_run(condition) {
     return Filter { in_store: condition, afterward: :constant(true) }
@@ -109,6 +135,7 @@ spec fn Store.is_looser(self, loose: Condition, exact: Condition) -> Bool {
     and (every record: Facts {
       if exact.is_true(record) { loose.is_true(record) }
     })
+    and (every record: Facts { loose.is_true(record) == @must_fetch(exact, record) })
     and (if @understands(exact) { loose == exact })
     and (if exact.is_normal() { loose.is_normal() })
     and every field: Text {
