@@ -3,6 +3,8 @@
 
 pub module
 
+must terminate
+
 import scan
 
 import ./core/condition
@@ -26,4 +28,8 @@ pub type Filter = store.Filter
 
 // Reads a condition such as `doc.owner == user.id or doc.level <= 2`. A value that comes from
 // outside belongs in the facts, and not in this text.
-pub fn parse(text: Str) -> Condition fails ParseError { syntax.parse(text) }
+pub fn parse(text: Str) -> Condition fails ParseError {
+  claim terminates
+
+  syntax.parse(text)
+}

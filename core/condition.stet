@@ -37,6 +37,7 @@ MissingFact is Shown {
 pub fn Condition.holds(self, record: Facts) -> Bool fails MissingFact {
   claim succeeds == @is_covered_by(record)
   claim if succeeds { result == @is_true(record) }
+  claim terminates
 
   match self {
     :constant(answer) => answer
@@ -65,6 +66,7 @@ fn Operand.look_up(self, record: Facts) -> read Value fails MissingFact {
 // The fields that a record needs for `holds`, such as the columns to fetch.
 pub fn Condition.fields(self) -> Set<Text> {
   claim every field: Text { result.has(field) == @mentions(field) }
+  claim terminates
 
   var fields = Set<Text>()
   add_fields(edit fields, self)

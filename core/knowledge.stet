@@ -151,6 +151,8 @@ pub fn Knowledge.propagate(edit self, edit effort: Int) {
     if (old self).fits(record) { @fits(record) }
   }
 
+  claim effort <= old effort
+
   pairs = @standings.keys()
   for _ in pairs {  // No chain is longer than this.
     invariant every record: Facts {

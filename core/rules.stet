@@ -38,6 +38,7 @@ pub spec fn RuleSet.mentions(self, field: Text) -> Bool {
 pub fn RuleSet.decide(self, record: Facts) -> Outcome fails MissingFact {
   claim succeeds == every rule in @rules { rule.when.is_covered_by(record) }
   claim if succeeds { result == @outcome_for(record) }
+  claim terminates
 
   var first: Int? = none
   for at, rule in @rules {
@@ -52,6 +53,7 @@ pub fn RuleSet.decide(self, record: Facts) -> Outcome fails MissingFact {
 // The fields that a record needs for `decide`.
 pub fn RuleSet.fields(self) -> Set<Text> {
   claim every field: Text { result.has(field) == @mentions(field) }
+  claim terminates
 
   var fields = Set<Text>()
   for at, rule in @rules {
@@ -80,6 +82,7 @@ pub fn RuleSet.specialize(self, known: Facts, effort: Size = default_effort) -> 
   }
 
   claim are_normal(result.rules)
+  claim terminates
 
   var remaining = RuleSet { rules: [], otherwise: @otherwise }
   var unmatched = Premises()  // What's true of a record that no rule so far has matched.
@@ -149,6 +152,7 @@ pub fn RuleSet.condition_for(
   }
 
   claim result.is_normal()
+  claim terminates
 
   // The other outcomes needn't be told apart, which lets more rules go.
   remaining = @asking_for(wanted).specialize(known, effort)
@@ -190,6 +194,7 @@ pub fn RuleSet.filter_for(
   }
 
   claim not store.understands_a_part_of(result.afterward)
+  claim terminates
 
   split(@condition_for(wanted, known, effort), store)
 }

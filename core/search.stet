@@ -51,8 +51,11 @@ pub fn Premises.rule_out(edit self, condition: Condition, effort: Size) -> Bool 
   is_ruled_out
 }
 
-// allow(may-not-terminate): a call only goes deeper after spending some effort.
+// allow(deep-input): each call settles a comparison and pays for all that are left, so the depth is
+// about the square root of the effort at most.
 fn is_impossible(conditions: [Condition], take knowledge: Knowledge, edit effort: Int) -> Bool {
+  decreases effort
+  claim effort <= old effort
   claim every record: Facts {
     if result and (old knowledge).fits(record) { not group_is_true(true, conditions, record) }
   }
@@ -96,6 +99,8 @@ fn unsettled(condition: Condition, knowledge: Knowledge, edit effort: Int) -> Co
     if knowledge.fits(record) { result.is_true(record) == condition.is_true(record) }
   }
 
+  claim effort <= old effort
+
   match condition {
     :compare(comparison) | :negated(:compare(comparison)) => {
       effort -= 1
@@ -119,6 +124,8 @@ fn unsettled_group(
       result.is_true(record) == group_is_true(needs_all, parts, record)
     }
   }
+
+  claim effort <= old effort
 
   var kept = List<Condition>()
   for part in parts {

@@ -8,6 +8,8 @@ import ./value { Operator, Value }
 // How deep parentheses, lists and `not` may nest, so that a text can't overflow the stack.
 pub const max_nesting = 200
 
+type Depth = Int where 0 <= it <= max_nesting
+
 const name_characters = ascii_set_where(c => c.is_letter() or c.is_digit() or c is '_' | '.')
 const keywords: List<Text> = ["and", "or", "not", "in", "contains", "true", "false", "null"]
 
@@ -18,20 +20,28 @@ pub fn parse(text: Str) -> Condition fails ParseError {
   condition
 }
 
-// allow(may-not-terminate): each cycle of calls goes through `deeper`.
-fn parse_any_of(edit input: Scanner, depth: Size) -> Condition fails ParseError {
+fn parse_any_of(edit input: Scanner, depth: Depth) -> Condition fails ParseError {
+  decreases 3 * (max_nesting - depth) + 2
+  claim input.remaining() <= old input.remaining()
+
   var parts: List<Condition> = [parse_all_of(edit input, depth)]
   while eat_keyword(edit input, "or") { parts.push(parse_all_of(edit input, depth)) }
   if parts.size == 1 { parts.remove(0) } else { :any_of(parts) }
 }
 
-fn parse_all_of(edit input: Scanner, depth: Size) -> Condition fails ParseError {
+fn parse_all_of(edit input: Scanner, depth: Depth) -> Condition fails ParseError {
+  decreases 3 * (max_nesting - depth) + 1
+  claim input.remaining() <= old input.remaining()
+
   var parts: List<Condition> = [parse_term(edit input, depth)]
   while eat_keyword(edit input, "and") { parts.push(parse_term(edit input, depth)) }
   if parts.size == 1 { parts.remove(0) } else { :all_of(parts) }
 }
 
-fn parse_term(edit input: Scanner, depth: Size) -> Condition fails ParseError {
+fn parse_term(edit input: Scanner, depth: Depth) -> Condition fails ParseError {
+  decreases 3 * (max_nesting - depth)
+  claim input.remaining() <= old input.remaining()
+
   if eat_keyword(edit input, "not") {
     return :negated(parse_term(edit input, deeper(input, depth)))
   }
@@ -43,7 +53,9 @@ fn parse_term(edit input: Scanner, depth: Size) -> Condition fails ParseError {
   inner
 }
 
-fn parse_comparison(edit input: Scanner, depth: Size) -> Condition fails ParseError {
+fn parse_comparison(edit input: Scanner, depth: Depth) -> Condition fails ParseError {
+  claim input.remaining() <= old input.remaining()
+
   left = parse_operand(edit input, depth)
   (operator, is_negated) = parse_operator(edit input) else {
     if left is :value(:flag(answer)) { return :constant(answer) }
@@ -57,6 +69,8 @@ fn parse_comparison(edit input: Scanner, depth: Size) -> Condition fails ParseEr
 
 // Also returns whether the operator is negated.
 fn parse_operator(edit input: Scanner) -> (Operator, Bool)? fails ParseError {
+  claim input.remaining() <= old input.remaining()
+
   if input.eat_token("==") { return (:equal, false) }
   if input.eat_token("!=") { return (:equal, true) }
   if input.eat_token("<=") { return (:at_most, false) }
@@ -71,7 +85,9 @@ fn parse_operator(edit input: Scanner) -> (Operator, Bool)? fails ParseError {
   none
 }
 
-fn parse_operand(edit input: Scanner, depth: Size) -> Operand fails ParseError {
+fn parse_operand(edit input: Scanner, depth: Depth) -> Operand fails ParseError {
+  claim input.remaining() <= old input.remaining()
+
   if input.eat_token("$") { return :field(parse_text(edit input)) }
 
   _ = input.skip_to_token()
@@ -83,8 +99,10 @@ fn parse_operand(edit input: Scanner, depth: Size) -> Operand fails ParseError {
   :field(word)
 }
 
-// allow(may-not-terminate): each cycle of calls goes through `deeper`.
-fn parse_value(edit input: Scanner, depth: Size) -> Value fails ParseError {
+fn parse_value(edit input: Scanner, depth: Depth) -> Value fails ParseError {
+  decreases 2 * (max_nesting - depth)
+  claim input.remaining() <= old input.remaining()
+
   if eat_keyword(edit input, "null") { return :null }
   if eat_keyword(edit input, "true") { return :flag(true) }
   if eat_keyword(edit input, "false") { return :flag(false) }
@@ -97,7 +115,10 @@ fn parse_value(edit input: Scanner, depth: Size) -> Value fails ParseError {
   }
 }
 
-fn parse_items(edit input: Scanner, depth: Size) -> List<Value> fails ParseError {
+fn parse_items(edit input: Scanner, depth: Depth) -> List<Value> fails ParseError {
+  decreases 2 * (max_nesting - depth) + 1
+  claim input.remaining() <= old input.remaining()
+
   if input.eat_token("]") { return [] }
 
   var items: List<Value> = [parse_value(edit input, depth)]
@@ -107,6 +128,8 @@ fn parse_items(edit input: Scanner, depth: Size) -> List<Value> fails ParseError
 }
 
 fn parse_number(edit input: Scanner) -> Int fails ParseError {
+  claim input.remaining() <= old input.remaining()
+
   start = input.offset()
   _ = input.eat("-")
   input.skip_while(name_characters)  // So that 1.5 and 2x are refused whole.
@@ -116,6 +139,8 @@ fn parse_number(edit input: Scanner) -> Int fails ParseError {
 
 // A text is written as in JSON.
 fn parse_text(edit input: Scanner) -> Text fails ParseError {
+  claim input.remaining() <= old input.remaining()
+
   _ = input.skip_to_token()
   start = input.offset()
   input.expect_token("\"")
@@ -133,7 +158,9 @@ fn eat_keyword(edit input: Scanner, keyword: Str) -> Bool {
   input.eat_keyword(keyword, name_characters)
 }
 
-fn deeper(input: Scanner, depth: Size) -> Size fails ParseError {
+fn deeper(input: Scanner, depth: Depth) -> Depth fails ParseError {
+  claim if succeeds { result == depth + 1 }
+
   if depth >= max_nesting {
     fail input.error("this is nested more than {max_nesting} deep")
   }
