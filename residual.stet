@@ -3,6 +3,7 @@
 
 pub module
 
+must only panic explicitly
 must terminate
 
 import scan
@@ -30,6 +31,7 @@ pub type Filter = store.Filter
 // outside belongs in the facts, and not in this text.
 pub fn parse(text: Str) -> Condition fails ParseError {
   claim terminates
+  claim never panics except ["deep recursion"]
 
   syntax.parse(text)
 }

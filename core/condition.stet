@@ -38,6 +38,7 @@ pub fn Condition.holds(self, record: Facts) -> Bool fails MissingFact {
   claim succeeds == @is_covered_by(record)
   claim if succeeds { result == @is_true(record) }
   claim terminates
+  claim never panics except ["deep recursion", "deep values"]
 
   match self {
     :constant(answer) => answer
@@ -67,6 +68,7 @@ fn Operand.look_up(self, record: Facts) -> read Value fails MissingFact {
 pub fn Condition.fields(self) -> Set<Text> {
   claim every field: Text { result.has(field) == @mentions(field) }
   claim terminates
+  claim never panics except ["deep recursion"]
 
   var fields = Set<Text>()
   add_fields(edit fields, self)

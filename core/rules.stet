@@ -39,6 +39,7 @@ pub fn RuleSet.decide(self, record: Facts) -> Outcome fails MissingFact {
   claim succeeds == every rule in @rules { rule.when.is_covered_by(record) }
   claim if succeeds { result == @outcome_for(record) }
   claim terminates
+  claim never panics except ["deep recursion", "deep values"]
 
   var first: Int? = none
   for at, rule in @rules {
@@ -54,6 +55,7 @@ pub fn RuleSet.decide(self, record: Facts) -> Outcome fails MissingFact {
 pub fn RuleSet.fields(self) -> Set<Text> {
   claim every field: Text { result.has(field) == @mentions(field) }
   claim terminates
+  claim never panics except ["deep recursion"]
 
   var fields = Set<Text>()
   for at, rule in @rules {
@@ -83,6 +85,7 @@ pub fn RuleSet.specialize(self, known: Facts, effort: Size = default_effort) -> 
 
   claim are_normal(result.rules)
   claim terminates
+  claim never panics except ["deep recursion", "deep values"]
 
   var remaining = RuleSet { rules: [], otherwise: @otherwise }
   var unmatched = Premises()  // What's true of a record that no rule so far has matched.
@@ -153,6 +156,7 @@ pub fn RuleSet.condition_for(
 
   claim result.is_normal()
   claim terminates
+  claim never panics except ["deep recursion", "deep values"]
 
   // The other outcomes needn't be told apart, which lets more rules go.
   remaining = @asking_for(wanted).specialize(known, effort)
@@ -195,6 +199,7 @@ pub fn RuleSet.filter_for(
 
   claim not store.understands_a_part_of(result.afterward)
   claim terminates
+  claim never panics except ["deep recursion", "deep values"]
 
   split(@condition_for(wanted, known, effort), store)
 }

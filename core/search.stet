@@ -103,7 +103,7 @@ fn unsettled(condition: Condition, knowledge: Knowledge, edit effort: Int) -> Co
 
   match condition {
     :compare(comparison) | :negated(:compare(comparison)) => {
-      effort -= 1
+      if effort > 0 { effort -= 1 }  // The caller gives up once there's none left.
       answer = knowledge.answer_to(comparison) else return condition
       :constant(answer == (condition is :compare(_)))
     }

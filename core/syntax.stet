@@ -177,6 +177,9 @@ fn is_plain_name(name: Str) -> Bool {
 }
 
 pub fn condition_text(condition: Condition) -> Text {
+  claim terminates
+  claim never panics except ["deep recursion"]
+
   match condition {
     :constant(answer) => "{answer}"
     :compare(comparison) => comparison_text(comparison, comparison.operator.symbol)
