@@ -1,10 +1,10 @@
 // The package's promises, stated of the calls that a user makes. This file is only here for its
 // proofs, and can't be imported.
-part proofs/comparing
+part proofs/comparing, proofs/outcomes
 
 import ./core/condition { Condition, Facts, value_of }
 import ./core/fold { agrees }
-import ./core/rules { RuleSet }
+import ./core/rules { RuleSet, is_same_outcome }
 import ./core/store { Store }
 import ./core/value { Operator, Value }
 
@@ -17,17 +17,22 @@ pub spec fn is_completed(whole: Facts, known: Facts, rest: Facts) -> Bool {
 }
 
 // Given only the rest of a record, the remaining rules decide it as the originals decide the whole.
-pub fn decide_in_two_steps(rules: RuleSet<Text>, known: Facts, rest: Facts, effort: Size) -> Text? {
+pub fn decide_in_two_steps<Outcome: Owned + Copy + Equal>(
+  rules: RuleSet<Outcome>,
+  known: Facts,
+  rest: Facts,
+  effort: Size,
+) -> Outcome? {
   claim every whole: Facts {
     if is_completed(whole, known, rest) and is_decidable(rules, whole) {
-      result == rules.outcome_for(whole)
+      result is some(outcome) and is_same_outcome(outcome, rules.outcome_for(whole))
     }
   }
 
   remaining = rules.specialize(known, effort)
   prove every whole: Facts {
     if is_completed(whole, known, rest) {
-      remaining.outcome_for(rest) == remaining.outcome_for(whole)
+      identical(remaining.outcome_for(rest), remaining.outcome_for(whole))
     }
   } by {
     prove every rule in remaining.rules { rule.when.is_true(rest) == rule.when.is_true(whole) } by {
@@ -39,9 +44,9 @@ pub fn decide_in_two_steps(rules: RuleSet<Text>, known: Facts, rest: Facts, effo
 }
 
 // The store never excludes a record that should qualify, and needs only its own fields to tell.
-pub fn store_keeps(
-  rules: RuleSet<Text>,
-  wanted: Text,
+pub fn store_keeps<Outcome: Owned + Copy + Equal>(
+  rules: RuleSet<Outcome>,
+  wanted: Outcome,
   known: Facts,
   store: Store,
   stored: Facts,
@@ -69,9 +74,9 @@ pub fn store_keeps(
 }
 
 // Given only the rest of a record, the two parts let it through just if it has the wanted outcome.
-pub fn passes_filter(
-  rules: RuleSet<Text>,
-  wanted: Text,
+pub fn passes_filter<Outcome: Owned + Copy + Equal>(
+  rules: RuleSet<Outcome>,
+  wanted: Outcome,
   known: Facts,
   store: Store,
   rest: Facts,
@@ -101,7 +106,10 @@ pub fn passes_filter(
 }
 
 // The record has every field that the rules mention.
-pub spec fn is_decidable(rules: RuleSet<Text>, record: Facts) -> Bool {
+pub spec fn is_decidable<Outcome: Owned + Copy + Equal>(
+  rules: RuleSet<Outcome>,
+  record: Facts,
+) -> Bool {
   every field: Text {
     if rules.mentions(field) { record.has(field) }
   }

@@ -35,3 +35,11 @@ pub fn parse(text: Str) -> Condition fails ParseError {
 
   syntax.parse(text)
 }
+
+// This file is also proved by itself, which only builds the generic methods that it calls. Without
+// these calls, `stet prove` lists their loop invariants as not proved here.
+// allow(unread): it's only here for the prover.
+fn call_generic_methods(given: RuleSet<Int>, facts: Facts) -> Int? {
+  _ = given.fields()
+  given.specialize(facts).decide(facts) catch _ { return none }
+}

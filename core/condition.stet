@@ -118,7 +118,7 @@ pub spec fn Condition.is_true(self, record: Facts) -> Bool {
 }
 
 pub spec fn Comparison.mentions(self, field: Text) -> Bool {
-  @left == :field(field) or @right == :field(field)
+  (@left is :field(left) and left == field) or (@right is :field(right) and right == field)
 }
 
 pub spec fn Condition.mentions(self, field: Text) -> Bool {

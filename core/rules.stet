@@ -30,6 +30,15 @@ pub spec fn first_outcome<Outcome: Owned + Copy + Equal>(
   rules[first].outcome
 }
 
+// Whether an outcome is the expected one, or one that's equal to it. It takes both tests, because a
+// NaN isn't equal to itself, and a type's own `equals` may accept values that differ.
+pub spec fn is_same_outcome<Outcome: Owned + Copy + Equal>(
+  got: Outcome,
+  expected: Outcome,
+) -> Bool {
+  identical(got, expected) or expected == got
+}
+
 pub spec fn RuleSet.mentions(self, field: Text) -> Bool {
   any rule in @rules { rule.when.mentions(field) }
 }
@@ -37,7 +46,7 @@ pub spec fn RuleSet.mentions(self, field: Text) -> Bool {
 // Fails if the record lacks a field that any rule mentions, even one after the first match.
 pub fn RuleSet.decide(self, record: Facts) -> Outcome fails MissingFact {
   claim succeeds == every rule in @rules { rule.when.is_covered_by(record) }
-  claim if succeeds { result == @outcome_for(record) }
+  claim if succeeds { identical(result, @outcome_for(record)) }
   claim terminates
   claim never panics except ["deep recursion", "deep values"]
 
@@ -76,7 +85,9 @@ pub fn RuleSet.fields(self) -> Set<Text> {
 // how many rules remain, and never an outcome.
 pub fn RuleSet.specialize(self, known: Facts, effort: Size = default_effort) -> RuleSet<Outcome> {
   claim every record: Facts {
-    if agrees(record, known) { result.outcome_for(record) == @outcome_for(record) }
+    if agrees(record, known) {
+      is_same_outcome(result.outcome_for(record), @outcome_for(record))
+    }
   }
 
   claim every field: Text {
@@ -94,7 +105,7 @@ pub fn RuleSet.specialize(self, known: Facts, effort: Size = default_effort) -> 
       if agrees(record, known) {
         any_matches(remaining.rules, record) == any_matches(@rules[..at], record)
           and if any_matches(remaining.rules, record) {
-            remaining.outcome_for(record) == @outcome_for(record)
+            identical(remaining.outcome_for(record), @outcome_for(record))
           } else {
             unmatched.fit(record)
           }
@@ -119,7 +130,10 @@ pub fn RuleSet.specialize(self, known: Facts, effort: Size = default_effort) -> 
 
 // Removes the rules at the end that only give what `otherwise` would.
 fn RuleSet.drop_needless_ending(edit self) {
-  claim every record: Facts { @outcome_for(record) == (old self).outcome_for(record) }
+  claim every record: Facts {
+    is_same_outcome(@outcome_for(record), (old self).outcome_for(record))
+  }
+
   claim every field: Text {
     if @mentions(field) { (old self).mentions(field) }
   }
