@@ -95,6 +95,8 @@ pub fn RuleSet.specialize(self, known: Facts, effort: Size = default_effort) -> 
   }
 
   claim are_normal(result.rules)
+  claim result.rules.size <= @rules.size
+  claim if result.rules.last() is some(last) { last.outcome != result.otherwise }
   claim terminates
   claim never panics except ["deep recursion", "deep values"]
 

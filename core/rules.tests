@@ -156,3 +156,21 @@ test "the fields that are still needed can be listed" {
   expect rules.condition_for("edit", facts("user == 7")).fields().keys()
     == ["banned", "admin", "owner"]
 }
+
+test "a field's name is only a name" {
+  rules = rule_set("doc.owner == 7 => yes; else => no")
+  expect rules.specialize(facts("doc == [7] and owner == 7 and Doc.owner == 7")) == rules
+  expect rules.decide(facts("doc == [7]")) fails MissingFact { field: "doc.owner" }
+}
+
+test "a NaN or a negative zero can be an outcome" {
+  nan = 0.0 / 0.0
+  rule = Rule { when: rule_set("a == 1 => x; else => y").rules[0].when, outcome: nan }
+  rules = RuleSet<F64> { rules: [rule], otherwise: 0.0 }
+  expect rules.specialize(Facts()).decide(facts("a == 1")).is_nan()
+
+  // Outcomes are chosen, and found needless, by `==`.
+  expect rules.condition_for(nan, Facts()) == :constant(false)
+  zeros = RuleSet<F64> { rules: [Rule { ..rule, outcome: -0.0 }], otherwise: 0.0 }
+  expect zeros.specialize(Facts()).rules.is_empty()
+}
