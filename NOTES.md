@@ -9,6 +9,9 @@
   Null equals null, so `owner == user.id` holds of an ownerless record for a user whose id is null.
 - **Must every dead rule be removed?** Finding them all can take exponential time. Here the search
   has a limit that the caller can raise, and a rule that it can't show to be dead is kept.
+- **Should a condition that's built in code have a limit on its depth?** Here it has none, since a
+  limit would give every call a new way to fail. One that's nested many thousands deep can use up the
+  memory or the stack.
 
 ## Rules that must always hold
 1. The remaining rules give the same outcome as my originals, however the other facts are filled in.
@@ -17,6 +20,10 @@
 4. A record passes both parts of a filter only if my rules give it the outcome that I chose.
 5. The store is never asked for something that I said it can't do.
 6. A fact that I forgot to give is never guessed.
+7. The store is given all of the condition that it can run.
+8. In every condition that's made from my rules, only comparisons are negated, and each has a field
+   on its left.
+9. Every call ends, and none panics on rules and facts that were read from text or JSON.
 
 ## Other rules that a user would notice
 - Rules keep their order, but a later one may leave out what the earlier ones have settled. So a
@@ -25,4 +32,8 @@
   default's outcome are removed. To know which rule decided, put its name in its outcome.
 - A record needs every field that's mentioned, even one that wouldn't change its answer.
 - A field's name is only a name: `doc.owner` isn't looked up inside `doc`.
-- `parse` refuses parentheses, lists and `not` that nest more than 200 deep.
+- `parse` refuses parentheses, lists and `not` that nest more than 200 deep. JSON has room for about
+  250 levels of groups or lists. A result can be deeper than its rules, so one that's near either limit
+  may fail to be encoded, or to be read back.
+- Outcomes are compared by `==`. So no record gets the chosen outcome NaN, and a last rule that gives
+  -0.0 is removed if the default is 0.0.

@@ -79,36 +79,64 @@ paste them into a condition's text.
 - `in` and `contains` ask about the items of a list, and are false if there's no list.
 - `not` turns false into true, so `not (level > 2)` and `level != 2` both hold of a null level.
 
-To make a query, walk the cases of `filter.in_store`. Only comparisons are negated, and each has a
-field on its left. Your query has to mean what's described above. In SQL, write a negation as
+To make a query, walk the cases of `filter.in_store`, or of any other condition that's returned by
+`specialize`, `condition_for` or `filter_for`. Only comparisons are negated, and each has a field on
+its left. A group has at least two parts, none of which is a constant or a group of its own kind.
+
+Your query has to mean what's described above. In SQL, write a negation as
 `(level > ?) IS NOT TRUE`, since `NOT` drops the rows with nulls. Use `IS NOT DISTINCT FROM` where
 `==` or `in` may have a null on both sides, and compare texts by a binary collation.
 
 ## What's proved
 
-These hold for all rules, facts and stores, whenever the call returns.
+These hold for all rules, facts and stores.
 
-- Given the rest of a record, the remaining rules give the outcome that the originals give the whole.
+- Every call in the table above ends, and so does printing a condition. None panics, unless it runs
+  out of stack or memory.
+- A comparison means what's described above, for any two values.
+- Given the rest of a record, the remaining rules give the outcome that the originals give the whole,
+  or one that's `==` to it. There are never more of them than you gave.
 - The remaining rules, the condition and both parts of a filter mention no field that was supplied,
-  and none that the originals didn't.
+  and none that the originals didn't. They all have the form that's described above.
 - The store's part never excludes a record that should qualify.
 - A record passes both parts just if the rules give it the chosen outcome. The same goes for the
   single condition.
 - The store's part uses only what the `Store` says it can do. If that covers the whole condition,
   nothing is left to check afterward.
-- `decide` and `holds` fail just if the record lacks a field that's mentioned.
+- The store does all that it can of the single condition. It returns a record just if that condition
+  is true with each piece that the store can't run taken as true. Of the parts that `and` joins in
+  `afterward`, the store could have run none.
+- `decide` and `holds` fail just if the record lacks a field that's mentioned, and `fields` lists
+  just those fields.
 
-The proofs are checked with outcomes of type Text. They don't cover your translation into a query.
+### Where the proofs stop
+
+- **Your own type of outcome.** Stet proves generic code one type at a time. Here that's Text, Bool,
+  Int, F64, a variant that holds records, lists and maps, and a record with an `equals` of its own
+  that isn't even symmetric. The package only copies your outcomes and compares them by `==`, so your
+  type runs the same code, but it isn't proved for that type until you ask. To ask, put a claim on
+  your function that calls the package, as test/own_outcome.sh does. If your type has its own
+  `equals`, that has to end and not panic.
+- **The stack.** Conditions and values are walked by recursion, whose depth is checked at run time.
+  `parse` and JSON limit how deep they can be, and test/depth.stet runs the deepest that those let
+  in. Nothing limits one that you build from its cases: 10,000 levels took 4 GB, and 200,000 panic.
+  So put a long list of conditions in one `all_of` or `any_of`, and don't nest them one by one.
+- **What `stet add` reports.** Its 23 guards are all those checks of the stack's depth. Its 3 loops
+  are the parser's, which are proved to end, but by claims, and `stet add` doesn't read those.
+- **Your translation into a query** isn't covered.
 
 ## What's only tested
 
-- What a single comparison means, that it has a field on its left, and reading and writing text and
-  JSON.
-- How much smaller the result is, and how much of a mixed condition reaches the store. Where fields
-  are only compared with numbers, tests of 100 overlapping rules find no dead rule left. But the
-  search for one stops after about 10,000 comparisons a rule, which the last parameter, `effort`,
-  changes. It also misses some that depend on several fields, such as `a < b and b < c and c < a`.
-  A dead rule that's kept changes no outcome.
+- Reading and writing text and JSON.
+- That making the single condition keeps what your rules say about the store's fields within the
+  store's reach. That's tested with a store that has every operator. If yours lacks one, tightening
+  may put a comparison out of its reach, as when `a in [4]` becomes `a == 4`. The store then returns
+  more records, and `afterward` removes them.
+- How much smaller the result is. Where fields are only compared with numbers, tests of 100
+  overlapping rules find no dead rule left. But the search for one stops after about 10,000
+  comparisons a rule, which the last parameter, `effort`, changes. More effort can take more memory
+  as well as time. The search also misses some that depend on several fields, such as
+  `a < b and b < c and c < a`. A dead rule that's kept changes no outcome.
 - Speed. In test/scale.stet, a filter takes about 1 ms to make from 20 rules, and from 20 ms to 2 s
   from 1,000. That can grow with the square of their number. Checking a record takes time in
   proportion to the size of the condition, including its lists.
