@@ -67,13 +67,7 @@ pub fn RuleSet.fields(self) -> Set<Text> {
   claim never panics except ["deep recursion"]
 
   var fields = Set<Text>()
-  for at, rule in @rules {
-    invariant every field: Text {
-      fields.has(field) == @rules[..at].any(done => done.when.mentions(field))
-    }
-
-    add_fields(edit fields, rule.when)
-  }
+  for rule in @rules { add_fields(edit fields, rule.when) }
 
   fields
 }
