@@ -33,7 +33,7 @@
 - A record needs every field that's mentioned, even one that wouldn't change its answer.
 - A field's name is only a name: `doc.owner` isn't looked up inside `doc`.
 - `parse` refuses parentheses, lists and `not` that nest more than 200 deep. JSON has room for about
-  250 levels of groups or lists. A result can be deeper than its rules, so one that's near either limit
-  may fail to be encoded, or to be read back.
+  250 levels of groups or lists. A result can be deeper than its rules, so one that's near either
+  limit may fail to be encoded, or to be read back.
 - Outcomes are compared by `==`. So no record gets the chosen outcome NaN, and a last rule that gives
   -0.0 is removed if the default is 0.0.
