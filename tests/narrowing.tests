@@ -60,12 +60,27 @@ test "the store excludes each record whose fields fit no rule that allows" (seed
   }
 }
 
-test "a comparison that's tightened to an operator that the store lacks is left for afterward" {
-  rules = RuleSet<Verdict> {
-    rules: [Rule { when: residual.parse("a in [4]"), outcome: :allow }],
-    otherwise: :deny,
-  }
+fn rule(when: Str, outcome: Verdict) -> Rule<Verdict> {
+  Rule { when: residual.parse(when), outcome }
+}
 
-  filter = rules.filter_for(:allow, Facts(), Store { ..store, operators: [:is_in] })
-  expect ("{filter.in_store}", "{filter.afterward}") == ("true", "a == 4")
+fn query(rules: [Rule<Verdict>], to: Store = store) -> Text {
+  "{RuleSet { rules, otherwise: :deny }.filter_for(:allow, Facts(), to).in_store}"
+}
+
+test "the store keeps a comparison that follows from fields that it lacks" {
+  expect query([rule("a in [1, 2] and a == x and x in [1, 2]", :allow)]) == "a in [1, 2]"
+  expect query([rule("x >= 100 and a >= x and a >= 100", :allow)]) == "a >= 100"
+}
+
+test "the store keeps a comparison that follows from earlier rules that it can't run" {
+  denials = [rule("a != 1 and x == 1", :deny), rule("a != 1 and x != 1", :deny)]
+  expect query(denials + [rule("a == 1", :allow)]) == "a == 1"
+}
+
+test "the store keeps a comparison that tightens to an operator that it lacks" {
+  expect query([rule("a in [4]", :allow)], Store { ..store, operators: [:is_in] }) == "a in [4]"
+
+  ranges = Store { ..store, operators: [:at_least, :at_most] }
+  expect query([rule("a >= 5 and a <= 5", :allow)], ranges) == "a >= 5 and a <= 5"
 }
