@@ -107,7 +107,7 @@ pub fn outcome(rules: RuleSet<Verdict>, known: Facts, rest: Facts) -> Verdict {
   rules.otherwise
 }
 
-fn is_met(condition: Condition, known: Facts, rest: Facts) -> Bool {
+pub fn is_met(condition: Condition, known: Facts, rest: Facts) -> Bool {
   match condition {
     :constant(answer) => answer
     :compare(Comparison { left, operator, right }) =>

@@ -84,3 +84,8 @@ test "the store keeps a comparison that tightens to an operator that it lacks" {
   ranges = Store { ..store, operators: [:at_least, :at_most] }
   expect query([rule("a >= 5 and a <= 5", :allow)], ranges) == "a >= 5 and a <= 5"
 }
+
+test "a store without `or` keeps an opening denial, however many rules follow" {
+  grants = List.filled_by(each(2, 40), n => rule("x{n} == 1", :allow))
+  expect query([rule("a != 7", :deny)] + grants, Store { ..store, can_or: false }) == "a == 7"
+}
