@@ -20,7 +20,8 @@
 4. A record passes both parts of a filter only if my rules give it the outcome that I chose.
 5. The store is never asked for something that I said it can't do.
 6. A fact that I forgot to give is never guessed.
-7. The store is given all of the condition that it can run.
+7. The store is given all that it can run, both of my rules as I wrote them and of the tightened
+   condition.
 8. In every condition that's made from my rules, only comparisons are negated, and each has a field
    on its left.
 9. Every call ends, and none panics on rules and facts that were read from text or JSON.
@@ -30,6 +31,9 @@
   remaining rule isn't meant to be read alone.
 - A rule that every remaining record matches becomes the default, and rules at the end that give the
   default's outcome are removed. To know which rule decided, put its name in its outcome.
+- The store's part is the tightened condition, with the rules as they were written added unless a
+  search shows that they'd exclude nothing more. So with several hundred rules or little `effort`,
+  it can say everything twice. `afterward` may repeat what the store has checked in other words.
 - A record needs every field that's mentioned, even one that wouldn't change its answer.
 - A field's name is only a name: `doc.owner` isn't looked up inside `doc`.
 - `parse` refuses parentheses, lists and `not` that nest more than 200 deep. JSON has room for about

@@ -103,9 +103,9 @@ These hold for all rules, facts and stores.
   single condition.
 - The store's part uses only what the `Store` says it can do. If that covers the whole condition,
   nothing is left to check afterward.
-- The store does all that it can of the single condition. It returns a record just if that condition
-  is true with each piece that the store can't run taken as true. Of the parts that `and` joins in
-  `afterward`, the store could have run none.
+- The store does all that it can of the condition, both as it was before tightening and as it is
+  after. It returns a record just if both are true with each piece that it can't run taken as true.
+  Of the parts that `and` joins in `afterward`, the store could have run none.
 - `decide` and `holds` fail just if the record lacks a field that's mentioned, and `fields` lists
   just those fields.
 
@@ -128,10 +128,8 @@ These hold for all rules, facts and stores.
 ## What's only tested
 
 - Reading and writing text and JSON.
-- That making the single condition keeps what your rules say about the store's fields within the
-  store's reach. That's tested with a store that has every operator. If yours lacks one, tightening
-  may put a comparison out of its reach, as when `a in [4]` becomes `a == 4`. The store then returns
-  more records, and `afterward` removes them.
+- That joining your rules into one condition keeps each comparison that the store can run within its
+  reach. A slip there would make the store return more records, and `afterward` would remove them.
 - How much smaller the result is. Where fields are only compared with numbers, tests of 100
   overlapping rules find no dead rule left. But the search for one stops after about 10,000
   comparisons a rule, which the last parameter, `effort`, changes. More effort can take more memory

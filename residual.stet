@@ -41,5 +41,6 @@ pub fn parse(text: Str) -> Condition fails ParseError {
 // allow(unread): it's only here for the prover.
 fn call_generic_methods(given: RuleSet<Int>, facts: Facts) -> Int? {
   _ = given.fields()
+  _ = given.filter_for(0, facts, Store { fields: [] })
   given.specialize(facts).decide(facts) catch _ { return none }
 }

@@ -100,12 +100,8 @@ pub fn fold_comparison(take comparison: Comparison, is_negated: Bool) -> Conditi
 
   claim result.is_normal()
 
-  var plain = with_field_first(comparison)
+  plain = with_field_first(comparison)
   if fixed_answer(plain) is some(answer) { return :constant(answer != is_negated) }
-  if plain.operator == :is_in and plain.right is :value(:list([only])) {
-    plain = Comparison { left: plain.left, operator: :equal, right: :value(copy only) }
-  }
-
   if is_negated { :negated(:compare(plain)) } else { :compare(plain) }
 }
 

@@ -27,9 +27,9 @@ test "a fact that's null is known, unlike one that's left out" {
   expect filled_in("team in teams", "teams == null") == "false"
 }
 
-test "a short list is folded" {
+test "an empty list is folded, and any other keeps its operator" {
   expect filled_in("team in teams", "teams == []") == "false"
-  expect filled_in("team not in teams", "teams == [4]") == "team != 4"
+  expect filled_in("team not in teams", "teams == [4]") == "team not in [4]"
 }
 
 test "a field is compared with itself" {

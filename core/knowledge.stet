@@ -286,7 +286,9 @@ pub fn Knowledge.tighten(self, comparison: Comparison, answer: Bool) -> Conditio
 
   range = @range_of(field)
   if operator == :is_in and constant is :list(items) {
-    return compare(field, :is_in, :list(items.filter(item => range.has(item))), answer)
+    possible = items.filter(item => range.has(item))
+    if possible is [only] { return compare(field, :equal, only, answer) }
+    return compare(field, :is_in, :list(possible), answer)
   }
 
   // `not (x < 5)` is only `x >= 5` where x is sure to be a number.

@@ -203,15 +203,54 @@ pub fn RuleSet.filter_for(
   // The store does all that it can, so it fetches no more than it must and nothing is left to the
   // second part that it could have checked.
   claim every record: Facts {
-    result.in_store.is_true(record)
-      == store.must_fetch(@condition_for(wanted, known, effort), record)
+    if agrees(record, known) {
+      result.in_store.is_true(record)
+        == (store.must_fetch(@condition_for(wanted, known, effort), record)
+          and store.must_fetch(@as_written(wanted, known), record))
+    }
   }
 
   claim not store.understands_a_part_of(result.afterward)
   claim terminates
   claim never panics except ["deep recursion", "deep values"]
 
-  split(@condition_for(wanted, known, effort), store)
+  split(@condition_for(wanted, known, effort), @as_written(wanted, known), store, effort)
+}
+
+// The condition for an outcome with the known facts filled in, and nothing tightened.
+fn RuleSet.as_written(self, wanted: Outcome, known: Facts) -> Condition {
+  claim every record: Facts {
+    if agrees(record, known) { result.is_true(record) == (@outcome_for(record) == wanted) }
+  }
+
+  claim every field: Text {
+    if result.mentions(field) { @mentions(field) and not known.has(field) }
+  }
+
+  claim result.is_normal()
+
+  var rules = List<Rule<Bool>>()
+  for at, rule in @rules {
+    invariant every record: Facts {
+      if agrees(record, known) {
+        any_matches(rules, record) == any_matches(@rules[..at], record)
+          and if any_matches(rules, record) {
+            first_outcome(rules, false, record) == (@outcome_for(record) == wanted)
+          }
+      }
+    }
+
+    invariant every field: Text {
+      every kept in rules {
+        if kept.when.mentions(field) { @mentions(field) and not known.has(field) }
+      }
+    }
+
+    when = fold.fill_in(rule.when, known)
+    if when != :constant(false) { rules.push(Rule { when, outcome: rule.outcome == wanted }) }
+  }
+
+  as_condition(rules, @otherwise == wanted)
 }
 
 fn RuleSet.asking_for(self, wanted: Outcome) -> RuleSet<Bool> {
@@ -249,9 +288,17 @@ fn as_condition(rules: [Rule<Bool>], otherwise: Bool) -> Condition {
   claim if are_normal(rules) { result.is_normal() }
 
   if rules.is_empty() { return :constant(otherwise) }
-  if rules is [rule] and not otherwise {
-    return if rule.outcome { rule.when } else { :constant(false) }
+
+  // The refusals at the start stay outside any "or", where a store that has none can run them.
+  opening = rules.find_where(rule => rule.outcome) else rules.size
+  if opening > 0 {
+    return fold.all_of([
+      fold.opposite(any_refusal(rules[..opening])),
+      as_condition(rules[opening..], otherwise),
+    ])
   }
+
+  if rules is [rule] and not otherwise { return rule.when }
 
   // Either the front says yes, or it doesn't say no and the back says yes.
   middle = if rules.size > max_chain { rules.size / 2 } else { 1 }

@@ -51,6 +51,35 @@ pub fn Premises.rule_out(edit self, condition: Condition, effort: Size) -> Bool 
   is_ruled_out
 }
 
+// The same for a condition that's made of many rules, each of which gets an effort of its own.
+// In such a condition, an "and" ends with the rules that come after its refusals.
+pub fn Premises.rule_out_by_cases(edit self, condition: Condition, effort: Size) -> Bool {
+  claim identical(self, old self)
+  claim every record: Facts {
+    if result and @fit(record) { not condition.is_true(record) }
+  }
+
+  match condition {
+    :any_of(cases) => {
+      for at, case in cases {
+        invariant every record: Facts {
+          if @fit(record) { not group_is_true(false, cases[..at], record) }
+        }
+
+        if not @rule_out_by_cases(case, effort) { return false }
+      }
+
+      true
+    }
+    :all_of(parts) if parts.last() is some(last) and is_choice(last) => {
+      var narrower = copy self
+      narrower.add(:all_of(parts[..parts.size - 1]))
+      narrower.rule_out_by_cases(last, effort)
+    }
+    else => @rule_out(condition, effort)
+  }
+}
+
 // allow(deep-input): each call settles a comparison and pays for all that are left, so the depth is
 // about the square root of the effort at most.
 fn is_impossible(conditions: [Condition], take knowledge: Knowledge, edit effort: Int) -> Bool {

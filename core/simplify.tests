@@ -24,6 +24,12 @@ test "a list loses the items that are ruled out" {
   expect simplified("x > 2 and x not in [1, 2, 7]") == "x > 2 and x != 7"
 }
 
+test "a list of one becomes its item" {
+  expect simplified("x in [4]") == "x == 4"
+  expect simplified("x not in [4]") == "x != 4"
+  expect simplified("x not in y and y == [4]") == "x != 4 and y == [4]"
+}
+
 test "a nested part is simplified by what surrounds it" {
   expect simplified("x > 3 and (x < 2 or y == 1)") == "x > 3 and y == 1"
   expect simplified("(x < 2 or x > 7) and x > 3") == "x > 7"

@@ -4,6 +4,7 @@ import json { Json }
 import ./condition { Comparison, Condition, Facts, Operand }
 import ./fold { any_mentions, group_is_true }
 import ./knowledge { Knowledge }
+import ./search { Premises }
 import ./simplify { simplify }
 import ./value { Operator }
 
@@ -43,6 +44,7 @@ pub spec fn Store.understands_each(self, parts: [Condition]) -> Bool {
 // has to be fetched to find out.
 pub spec fn Store.must_fetch(self, condition: Condition, record: Facts) -> Bool {
   claim if @understands(condition) { result == condition.is_true(record) }
+  claim if condition.is_true(record) { result }
 
   match condition {
     :all_of(parts) => every part in parts { @must_fetch(part, record) }
@@ -60,26 +62,31 @@ pub spec fn Store.understands_a_part_of(self, condition: Condition) -> Bool {
   }
 }
 
-// The condition should be in normal form, or less of it goes to the store.
-pub fn split(condition: Condition, store: Store) -> Filter {
+// `as_written` is the same condition before it was tightened. The store gets what it can run of
+// both, since tightening may drop one of its comparisons for following from others that it can't
+// run, or bring in an operator that it lacks. They should be in normal form, or it gets less.
+pub fn split(condition: Condition, as_written: Condition, store: Store, effort: Size) -> Filter {
   claim every record: Facts {
-    condition.is_true(record)
-      == (result.in_store.is_true(record) and result.afterward.is_true(record))
+    if condition.is_true(record) == as_written.is_true(record) {
+      condition.is_true(record)
+          == (result.in_store.is_true(record) and result.afterward.is_true(record))
+        and result.in_store.is_true(record)
+          == (store.must_fetch(condition, record) and store.must_fetch(as_written, record))
+    }
   }
 
   claim every field: Text {
     if result.in_store.mentions(field) or result.afterward.mentions(field) {
-      condition.mentions(field)
+      condition.mentions(field) or as_written.mentions(field)
     }
   }
 
-  claim if condition.is_normal() { result.in_store.is_normal() and result.afterward.is_normal() }
-  claim store.understands(result.in_store)
-  claim if store.understands(condition) { result.afterward == :constant(true) }
-  claim every record: Facts {
-    result.in_store.is_true(record) == store.must_fetch(condition, record)
+  claim if condition.is_normal() and as_written.is_normal() {
+    result.in_store.is_normal() and result.afterward.is_normal()
   }
 
+  claim store.understands(result.in_store)
+  claim if store.understands(condition) { result.afterward == :constant(true) }
   claim if condition.is_normal() { not store.understands_a_part_of(result.afterward) }
 
   if store.can_run(condition) {
@@ -89,13 +96,39 @@ pub fn split(condition: Condition, store: Store) -> Filter {
   var left_over = fold.parts_of(true, condition)
   left_over.retain(part => not store.can_run(part))
 
+  loose = both(store.loosened(condition), store.loosened(as_written), effort)
+
   // Tightening can bring in another operator, as when a range of one value becomes `==`.
-  loose = store.loosened(condition)
   tight = simplify(loose, Knowledge())
   Filter {
     in_store: if store.can_run(tight) { tight } else { loose },
     afterward: fold.all_of(left_over),
   }
+}
+
+// Joins two conditions by "and", leaving out the second where it's seen to add nothing.
+fn both(first: Condition, take second: Condition, effort: Size) -> Condition {
+  claim every record: Facts {
+    result.is_true(record) == (first.is_true(record) and (old second).is_true(record))
+  }
+
+  claim every field: Text {
+    if result.mentions(field) { first.mentions(field) or (old second).mentions(field) }
+  }
+
+  claim if first.is_normal() and (old second).is_normal() { result.is_normal() }
+  claim every store: Store {
+    if store.understands(first) and store.understands(old second) { store.understands(result) }
+  }
+
+  present = Set.of(fold.parts_of(true, first))
+  var parts = fold.parts_of(true, second)
+  parts.retain(part => not present.has(part))
+  added = fold.all_of(parts)
+
+  var premises = Premises()
+  premises.add(fold.opposite(added))
+  if premises.rule_out_by_cases(first, effort) { first } else { fold.all_of([first, added]) }
 }
 
 // Takes whatever the store can't evaluate to be true. That can only let more records through,

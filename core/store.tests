@@ -3,7 +3,8 @@ import ./syntax { parse }
 const table_ab = Store { fields: ["a", "b"] }
 
 fn parts(text: Str, store: Store = table_ab) -> (Text, Text) {
-  filter = split(fold.fill_in(parse(text), Facts()), store)
+  condition = fold.fill_in(parse(text), Facts())
+  filter = split(condition, condition, store, 10_000)
   ("{filter.in_store}", "{filter.afterward}")
 }
 

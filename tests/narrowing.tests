@@ -1,4 +1,4 @@
-// The claims say that the store runs all it can of the single condition. These tests start from the
+// The claims say that the store runs all it can of the condition. These tests start from the
 // rules instead, so they'd notice if making that condition tangled the store's fields with others.
 import random { Rng }
 import residual { Condition, Facts, Operator, Rule, RuleSet, Store }
@@ -88,4 +88,15 @@ test "the store keeps a comparison that tightens to an operator that it lacks" {
 test "a store without `or` keeps an opening denial, however many rules follow" {
   grants = List.filled_by(each(2, 40), n => rule("x{n} == 1", :allow))
   expect query([rule("a != 7", :deny)] + grants, Store { ..store, can_or: false }) == "a == 7"
+}
+
+test "the store isn't also given the untightened rules where they'd add nothing" {
+  var rules = List<Rule<Verdict>>(), alive = List<Text>()
+  for n in 0..100 {
+    rules.push(rule("a == {n} and b > 1 and x == 1", :allow))
+    rules.push(rule("a == {n} and b > 2 and x == 1", :allow))
+    alive.push("(a == {n} and b > 1)")
+  }
+
+  expect query(rules) == alive.join(" or ")
 }
