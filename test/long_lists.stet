@@ -37,7 +37,33 @@ fn nested(depth: Size) -> Text {
   List.filled_by(depth, n => "a{n} == 1 or b{n} == 1 and (").join("") + "id > 7" + ")".repeat(depth)
 }
 
+// The ways to bring in a list: as all that's allowed, as what's excluded, inside a choice, and for
+// a field that's tied to another.
+const openings: List<Text> = [
+  "id not in ids",
+  "id in ids",
+  "id in ids and open == 1",
+  "id in ids or low < high",
+  "id not in ids or id != owner",
+]
+
+// What the rules after it can ask, where N is the rule's number.
+const questions: List<Text> = [
+  "f == N",
+  "id == N",
+  "id < 1000N",
+  "id in [N, 1N]",
+  "id < limitN",
+  "owner in ids",
+]
+
 fn main() {
+  for opening in openings {
+    for question in questions {
+      check(opening, n => "{question} and gN == 1 and hN == 1".replace("N", "{n}"), 100, 10_000, 5s)
+    }
+  }
+
   check("id not in ids or id != owner", n => "f{n} == 1 and g{n} == 1", 100, 100_000, 40s)
   check("banned == 1", n => "id in ids and a == {n} and f{n} == 1", 1_000, 1_000, 22s)
   check("id not in ids", _ => nested(190), 1, 100_000, 5s)
