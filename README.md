@@ -132,9 +132,11 @@ These hold for all rules, facts and stores.
   reach. A slip there would make the store return more records, and `afterward` would remove them.
 - How much smaller the result is. Where fields are only compared with numbers, tests of 100
   overlapping rules find no dead rule left. But the search for one stops after about 10,000
-  comparisons a rule, which the last parameter, `effort`, changes. More effort can take more memory
-  as well as time. The search also misses some that depend on several fields, such as
+  comparisons a rule, which the last parameter, `effort`, changes. A comparison with a long list, or
+  of a field that's been limited by one, counts as many. More effort can take more memory as well as
+  time. The search also misses some that depend on several fields, such as
   `a < b and b < c and c < a`. A dead rule that's kept changes no outcome.
 - Speed. In test/scale.stet, a filter takes about 1 ms to make from 20 rules, and from 20 ms to 2 s
-  from 1,000. That can grow with the square of their number. Checking a record takes time in
-  proportion to the size of the condition, including its lists.
+  from 1,000. That can grow with the square of their number. A long list can add time for each rule
+  after it, such as 10 to 50 ms for 100,000 items, and each mention of it is a copy. Checking a
+  record takes time in proportion to the size of the condition, including its lists.

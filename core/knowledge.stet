@@ -7,7 +7,8 @@ import ./standing { Standing, limits_on_right, standing_of }
 import ./value { Operator, Value }
 
 pub type Knowledge {
-  ranges: Map<Text, Range> = Map(),
+  // A range can hold a long list, so the copies of this that are made for each case share it.
+  ranges: Map<Text, Frozen<Range>> = Map(),
   // The ways that one field may still stand to another. Each pair is here in both orders.
   standings: Map<(Text, Text), List<Standing>> = Map(),
   // The answers to questions about what a field contains, which neither of those can express.
@@ -145,7 +146,7 @@ fn Knowledge.set_standings(edit self, left: Text, right: Text, ways: [Standing])
 }
 
 // Passes what's known of each field's range on to the fields that it was compared with, and so
-// along chains of comparisons. Each pair that it visits takes one from `effort`.
+// along chains of comparisons. Each pair that it visits costs as much effort as a comparison.
 pub fn Knowledge.propagate(edit self, edit effort: Int) {
   claim every record: Facts {
     if (old self).fits(record) { @fits(record) }
@@ -159,12 +160,18 @@ pub fn Knowledge.propagate(edit self, edit effort: Int) {
       if (old self).fits(record) { @fits(record) }
     }
 
-    if effort <= 0 or @is_contradictory { return }
-    effort -= pairs.size
-    before = copy self
-    for (left, right) in pairs { @set_standings(left, right, @standings_between(left, right)) }
+    var has_changed = false
+    for (left, right) in pairs {
+      if effort <= 0 or @is_contradictory { return }
+      effort -= cost_of_items(@range_of(left).item_count() + @range_of(right).item_count())
+      ways = @standings_between(left, right)
+      before = copy @range_of(right)
+      if @standings.get((left, right)) != ways { has_changed = true }
+      @set_standings(left, right, ways)
+      if @range_of(right) != before { has_changed = true }
+    }
 
-    if self == before { return }
+    if not has_changed { return }
   }
 }
 
@@ -185,8 +192,8 @@ fn Knowledge.narrow(edit self, field: Text, limits: Range) {
     if (old self).fits(record) and limits.has(value_of(record, field)) { @fits(record) }
   }
 
-  edit narrowed = @ranges.get_or_insert(field, range.everything)
-  narrowed.narrow(limits)
+  edit narrowed = @ranges.get_or_insert_by(field, () => Frozen.of(range.everything))
+  narrowed.edit_value(values => values.narrow(limits))
   if narrowed.shared_with(range.everything) == :nothing { @is_contradictory = true }
 }
 
@@ -195,7 +202,41 @@ fn Knowledge.range_of(self, field: Text) -> read Range {
     if @fits(record) { result.has(value_of(record, field)) }
   }
 
-  @ranges.get(field) else range.everything
+  if @ranges.get(field) is some(known) { known.value } else { range.everything }
+}
+
+// The effort that it takes to answer or learn a comparison, which may mean going through its list
+// and those in its fields' ranges.
+pub fn Knowledge.cost_of(self, comparison: Comparison) -> Cost {
+  if comparison is Comparison { left: :field(field), operator: :equal, right: :value(_) }
+      and @range_of(field) is :open(_) {
+    return 1  // One value is looked up among those that are excluded, or joins them.
+  }
+
+  cost_of_items(@items_in(comparison.left) + @items_in(comparison.right))
+}
+
+fn Knowledge.items_in(self, operand: Operand) -> Size {
+  match operand {
+    :field(field) => @range_of(field).item_count()
+    :value(:list(items)) => items.size
+    :value(_) => 0
+  }
+}
+
+// A comparison takes about as long as going through this many items of a list.
+const items_per_comparison = 8
+
+// However long its lists are, a search can afford a few comparisons, which is enough to see that a
+// rule repeats one just before it.
+const max_cost = 2_500
+
+type Cost = Int where 1 <= it <= max_cost
+
+fn cost_of_items(count: Int) -> Cost {
+  require count >= 0
+
+  min(1 + count / items_per_comparison, max_cost)
 }
 
 // The values of a field for which a comparison with a constant would give this answer.
@@ -225,8 +266,9 @@ pub fn Knowledge.answer_to(self, comparison: Comparison) -> Bool? {
   }
 
   if comparison is Comparison { left: :field(field), operator, right: :value(constant) } {
-    // This is most of what a search asks, and can usually be told without building a range.
+    // These are most of what a search asks, and can usually be told without building a range.
     if operator == :equal and not (try @ranges.get(field)).has(constant) { return false }
+    if operator == :is_in and not @ranges.has(field) { return none }
 
     if @passing(field, operator, constant, true) == :nothing { return false }
     if @passing(field, operator, constant, false) == :nothing { return true }

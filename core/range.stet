@@ -36,6 +36,14 @@ fn Open.has(self, value: Value) -> Bool {
   is_spanned and not @excluded.has(value)
 }
 
+// How many values it lists, as either allowed or excluded.
+pub fn Range.item_count(self) -> Size {
+  match self {
+    :listed(values) => values.size
+    :open(open) => open.excluded.size
+  }
+}
+
 // The values x for which `x operator constant` gives this answer. No range can say what a list
 // contains, so for that it has more.
 pub fn passing(operator: Operator, constant: Value, answer: Bool) -> Range {

@@ -75,8 +75,8 @@ pub fn RuleSet.fields(self) -> Set<Text> {
 // Returns the rules that remain once the known facts are filled in. A field that isn't in `known`
 // is left open, while one that's there as null is known to be null.
 //
-// `effort` is about how many comparisons may be looked at to show that one rule is dead. It affects
-// how many rules remain, and never an outcome.
+// `effort` is about how many comparisons may be looked at to show that one rule is dead, where one
+// with a long list counts as many. It affects how many rules remain, and never an outcome.
 pub fn RuleSet.specialize(self, known: Facts, effort: Size = default_effort) -> RuleSet<Outcome> {
   claim every record: Facts {
     if agrees(record, known) {

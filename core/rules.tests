@@ -47,6 +47,12 @@ test "a rule that an earlier one covers is removed" {
     == "a == 1 and b > 2 => x; else => z"
 }
 
+test "a rule that repeats the one before it is removed, however long its list is" {
+  ids: Facts = Map.of_pairs([("ids", :list(List.filled_by(100_000, n => :number(n))))])
+  rules = rule_set("id in ids and a == 1 => x; id in ids and a == 1 and b == 1 => y; else => z")
+  expect rules.specialize(ids).rules.size == 1
+}
+
 test "a rule that earlier ones only cover together is removed" {
   covering = "a == 1 and b == 1 => w; a != 1 and c == 1 => x"
   expect remaining("{covering}; b == 1 and c == 1 => y; else => z") == "{covering}; else => z"

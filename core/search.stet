@@ -132,7 +132,8 @@ fn unsettled(condition: Condition, knowledge: Knowledge, edit effort: Int) -> Co
 
   match condition {
     :compare(comparison) | :negated(:compare(comparison)) => {
-      if effort > 0 { effort -= 1 }  // The caller gives up once there's none left.
+      if effort <= 0 { return condition }  // The caller is about to give up.
+      effort -= knowledge.cost_of(comparison)
       answer = knowledge.answer_to(comparison) else return condition
       :constant(answer == (condition is :compare(_)))
     }
