@@ -33,6 +33,11 @@ fn check(opening: Str, later: fn(Int) -> Text, rule_count: Size, list_size: Size
   }
 }
 
+// A list that's written out, as one comparison for each of 100,000 numbers in a row.
+fn each_id(comparison: Str, joiner: Str) -> Text {
+  List.filled_by(100_000, n => comparison.replace("N", "{n}")).join(" {joiner} ")
+}
+
 fn nested(depth: Size) -> Text {
   List.filled_by(depth, n => "a{n} == 1 or b{n} == 1 and (").join("") + "id > 7" + ")".repeat(depth)
 }
@@ -66,5 +71,6 @@ fn main() {
 
   check("id not in ids or id != owner", n => "f{n} == 1 and g{n} == 1", 100, 100_000, 40s)
   check("banned == 1", n => "id in ids and a == {n} and f{n} == 1", 1_000, 1_000, 22s)
+  check("banned == 1", _ => "id >= 0 and ({each_id("id == N", "or")})", 1, 0, 10s)
   check("id not in ids", _ => nested(190), 1, 100_000, 5s)
 }
