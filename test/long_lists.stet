@@ -33,9 +33,18 @@ fn check(opening: Str, later: fn(Int) -> Text, rule_count: Size, list_size: Size
   }
 }
 
-// A list that's written out, as one comparison for each of 100,000 numbers in a row.
-fn each_id(comparison: Str, joiner: Str) -> Text {
-  List.filled_by(100_000, n => comparison.replace("N", "{n}")).join(" {joiner} ")
+// A list can also be written out, as a comparison for each number. Tightening has to stay quick
+// however the id is bounded, and whichever way the numbers run.
+fn check_written_lists() {
+  rising = List.filled_by(100_000, n => n)
+  for bounds in ["id >= 0", "id >= -1", "id >= 0 and id <= 100000"] {
+    for ids in [rising, rising.reversed()] {
+      for (operator, joiner) in [("==", " or "), ("!=", " and ")] {
+        list = ids.map(id => "id {operator} {id}").join(joiner)
+        check("banned == 1", _ => "{bounds} and ({list})", 1, 0, 10s)
+      }
+    }
+  }
 }
 
 fn nested(depth: Size) -> Text {
@@ -71,6 +80,6 @@ fn main() {
 
   check("id not in ids or id != owner", n => "f{n} == 1 and g{n} == 1", 100, 100_000, 40s)
   check("banned == 1", n => "id in ids and a == {n} and f{n} == 1", 1_000, 1_000, 22s)
-  check("banned == 1", _ => "id >= 0 and ({each_id("id == N", "or")})", 1, 0, 10s)
   check("id not in ids", _ => nested(190), 1, 100_000, 5s)
+  check_written_lists()
 }
