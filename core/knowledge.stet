@@ -7,8 +7,7 @@ import ./standing { Standing, limits_on_right, standing_of }
 import ./value { Operator, Value }
 
 pub type Knowledge {
-  // A range can hold a long list, so the copies of this that are made for each case share it.
-  ranges: Map<Text, Frozen<Range>> = Map(),
+  ranges: Map<Text, Held> = Map(),
   // The ways that one field may still stand to another. Each pair is here in both orders.
   standings: Map<(Text, Text), List<Standing>> = Map(),
   // The answers to questions about what a field contains, which neither of those can express.
@@ -17,9 +16,28 @@ pub type Knowledge {
   pub readonly is_contradictory: Bool = false,
 }
 
+// A range can hold a long list, so the copies that are made for each case share it until they
+// narrow it. It can't just stay frozen, since in a server's request each change would then copy it.
+type Held = own(Range) | frozen(Frozen<Range>)
+
+fn Held.range(self) -> read Range {
+  match self {
+    :own(range) => range
+    :frozen(range) => range.value
+  }
+}
+
+fn Held.freeze(edit self) {
+  claim @range() == (old self).range()
+
+  if edit self is :own(own) {
+    self = :frozen(Frozen.of(replace(edit own, range.everything)))
+  }
+}
+
 pub spec fn Knowledge.fits(self, record: Facts) -> Bool {
   not @is_contradictory
-    and (every field, range in @ranges { range.has(value_of(record, field)) })
+    and (every field, held in @ranges { held.range().has(value_of(record, field)) })
     and (every pair, ways in @standings {
       ways.has(standing_of(value_of(record, pair.0), value_of(record, pair.1)))
     })
@@ -72,7 +90,21 @@ fn Knowledge.copy_for(edit self, comparison: Comparison, whole: Knowledge) {
 }
 
 fn Knowledge.copy_range(edit self, field: Text, whole: Knowledge) {
-  if not @ranges.has(field) and whole.ranges.get(field) is some(range) { @ranges[field] = range }
+  if not @ranges.has(field) and whole.ranges.get(field) is some(held) {
+    var shared = copy held
+    shared.freeze()
+    @ranges[field] = shared
+  }
+}
+
+// A copy of the whole, which shares its ranges with this one.
+pub fn Knowledge.fork(edit self) -> Knowledge {
+  claim every record: Facts {
+    if (old self).fits(record) { @fits(record) and result.fits(record) }
+  }
+
+  for _, edit held in @ranges { held.freeze() }
+  self
 }
 
 // Notes that a condition has this answer. It learns nothing from a choice, such as a true "or".
@@ -192,9 +224,10 @@ fn Knowledge.narrow(edit self, field: Text, limits: Range) {
     if (old self).fits(record) and limits.has(value_of(record, field)) { @fits(record) }
   }
 
-  edit narrowed = @ranges.get_or_insert_by(field, () => Frozen.of(range.everything))
-  narrowed.edit_value(values => values.narrow(limits))
-  if narrowed.shared_with(range.everything) == :nothing { @is_contradictory = true }
+  edit held = @ranges.get_or_insert(field, :own(range.everything))
+  if held is :frozen(shared) { held = :own(copy shared.value) }
+  if edit held is :own(own) { own.narrow(limits) }
+  if held.range().shared_with(range.everything) == :nothing { @is_contradictory = true }
 }
 
 fn Knowledge.range_of(self, field: Text) -> read Range {
@@ -202,7 +235,7 @@ fn Knowledge.range_of(self, field: Text) -> read Range {
     if @fits(record) { result.has(value_of(record, field)) }
   }
 
-  if @ranges.get(field) is some(known) { known.value } else { range.everything }
+  if @ranges.get(field) is some(held) { held.range() } else { range.everything }
 }
 
 // The effort that it takes to answer or learn a comparison, which may mean going through its list
@@ -267,7 +300,7 @@ pub fn Knowledge.answer_to(self, comparison: Comparison) -> Bool? {
 
   if comparison is Comparison { left: :field(field), operator, right: :value(constant) } {
     // These are most of what a search asks, and can usually be told without building a range.
-    if operator == :equal and not (try @ranges.get(field)).has(constant) { return false }
+    if operator == :equal and not (try @ranges.get(field)).range().has(constant) { return false }
     if operator == :is_in and not @ranges.has(field) { return none }
 
     if @passing(field, operator, constant, true) == :nothing { return false }

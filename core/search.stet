@@ -116,7 +116,7 @@ fn is_impossible(conditions: [Condition], take knowledge: Knowledge, edit effort
   if has_learned { return is_impossible(open, knowledge, edit effort) }
 
   guess = first_comparison(first)
-  var if_true = copy knowledge
+  var if_true = knowledge.fork()
   if_true.learn(guess, true)
   knowledge.learn(guess, false)
   is_impossible(open, if_true, edit effort) and is_impossible(open, knowledge, edit effort)

@@ -36,11 +36,10 @@ fn check(opening: Str, later: fn(Int) -> Text, rule_count: Size, list_size: Size
 // A list can also be written out, as a comparison for each number. Tightening has to stay quick
 // however the id is bounded, and whichever way the numbers run.
 fn check_written_lists() {
-  rising = List.filled_by(100_000, n => n)
-  for bounds in ["id >= 0", "id >= -1", "id >= 0 and id <= 100000"] {
-    for ids in [rising, rising.reversed()] {
+  for bounds in ["true", "id >= 0", "id >= -1", "id >= 0 and id <= 100000"] {
+    for start in [0, 99_999] {
       for (operator, joiner) in [("==", " or "), ("!=", " and ")] {
-        list = ids.map(id => "id {operator} {id}").join(joiner)
+        list = List.filled_by(100_000, n => "id {operator} {(n - start).abs()}").join(joiner)
         check("banned == 1", _ => "{bounds} and ({list})", 1, 0, 10s)
       }
     }
