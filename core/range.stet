@@ -143,8 +143,17 @@ fn add_shared(edit shared: Shared, span: Span, a: Open, b: Open) {
     }
   }
 
+  // A span this long has several values left, so there's no need to step over the excluded ones.
+  enough = a.excluded.size + b.excluded.size + 2
+  if span.start is :number(start)
+      and start.checked_add(enough - 1) is some(far)
+      and span.has(:number(far)) {
+    shared = :several
+    return
+  }
+
   var at = copy span.start
-  for _ in 0..a.excluded.size + b.excluded.size + 2 {
+  for _ in 0..enough {
     invariant every value: Value {
       if (old shared).covers(value) or (span.has(value) and a.has(value) and b.has(value)) {
         shared.covers(value) or (span.has(value) and Operator.at_least.holds(value, at))
