@@ -121,7 +121,7 @@ These hold for all rules, facts and stores.
   `parse` and JSON limit how deep they can be, and test/depth.stet runs the deepest that those let
   in. Nothing limits one that you build from its cases: 10,000 levels took 4 GB, and 200,000 panic.
   So put a long list of conditions in one `all_of` or `any_of`, and don't nest them one by one.
-- **What `stet add` reports.** Its 23 guards are all those checks of the stack's depth. Its 3 loops
+- **What `stet add` reports.** Its 24 guards are all those checks of the stack's depth. Its 3 loops
   are the parser's, which are proved to end, but by claims, and `stet add` doesn't read those.
 - **Your translation into a query** isn't covered.
 

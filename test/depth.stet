@@ -48,6 +48,10 @@ fn check(job: Str, condition: Condition, k: Value, effort: Size = 10_000) {
   known: Facts = Map.of_pairs([("k", k)])
   remaining = rules.specialize(known, effort)
   filter = rules.filter_for(true, known, Store { fields: ["c", "a1", "b0"] }, effort)
+
+  // This store's part stays as deep as the rule.
+  deep =
+    rules.filter_for(true, known, Store { fields: rules.fields().keys().filter(f => f != "c") })
   if "{remaining}{filter.in_store}{filter.afterward}".is_empty() { fail Mismatch { job } }
 
   var record = copy known
@@ -58,7 +62,8 @@ fn check(job: Str, condition: Condition, k: Value, effort: Size = 10_000) {
   for matches in [true, false] {
     record["c"] = if matches { k } else { :text("another") }
     is_kept = filter.in_store.holds(record) and filter.afterward.holds(record)
-    if [rules.decide(record), remaining.decide(record), is_kept].has(not matches) {
+    is_kept_too = deep.in_store.holds(record) and deep.afterward.holds(record)
+    if [rules.decide(record), remaining.decide(record), is_kept, is_kept_too].has(not matches) {
       fail Mismatch { job }
     }
   }
