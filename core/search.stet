@@ -61,11 +61,7 @@ pub fn Premises.rule_out_by_cases(edit self, condition: Condition, effort: Size)
 
   match condition {
     :any_of(cases) => {
-      for at, case in cases {
-        invariant every record: Facts {
-          if @fit(record) { not group_is_true(false, cases[..at], record) }
-        }
-
+      for case in cases {
         if not @rule_out_by_cases(case, effort) { return false }
       }
 
