@@ -11,7 +11,15 @@
   has a limit that the caller can raise, and a rule that it can't show to be dead is kept.
 - **Should a condition that's built in code have a limit on its depth?** Here it has none, since a
   limit would give every call a new way to fail. One that's nested many thousands deep can use up the
-  memory or the stack.
+  memory or the stack. Adding 50,000 conditions to an "or" one level at a time took 20 s.
+- **Should `effort` limit memory too?** Here it doesn't. A caller who raises it to a billion can use
+  1.5 GB on one rule of 2,000 choices.
+- **How long can a fact's list be?** Here a list is copied into each rule that mentions it, and is
+  searched from its start for each record. With 100,000 ids, a filter from 100 such rules took
+  2.5 GB, and checking a million records afterward would take two minutes. Sharing lists and
+  indexing them would mend both, but would change the public `Value`.
+- **Must every condition that `parse` accepts be sendable as JSON?** Here one that's near the limit
+  on nesting fails to be encoded. A lower limit in `parse` would refuse it at the start instead.
 
 ## Rules that must always hold
 1. The remaining rules give the same outcome as my originals, however the other facts are filled in.

@@ -62,7 +62,8 @@ demo/main.stet is a longer example, with a table of documents.
 
 A `Store` lists its `fields`. If it can't do everything, narrow its `operators`, or turn off
 `can_compare_fields`, `can_negate` or `can_or`. Rule sets, conditions and filters can be printed, and
-sent as JSON with `json.encode_deep`.
+sent as JSON with `json.encode_deep`. Read them with `json.decode_strict`, since `json.decode` skips a
+name that it doesn't know, such as an `unless` beside a rule's `when`.
 
 ## Conditions
 
@@ -101,11 +102,11 @@ These hold for all rules, facts and stores.
 - The store's part never excludes a record that should qualify.
 - A record passes both parts just if the rules give it the chosen outcome. The same goes for the
   single condition.
-- The store's part uses only what the `Store` says it can do. If that covers the whole condition,
-  nothing is left to check afterward.
-- The store does all that it can of the condition, both as it was before tightening and as it is
-  after. It returns a record just if both are true with each piece that it can't run taken as true.
-  Of the parts that `and` joins in `afterward`, the store could have run none.
+- The store's part uses only what the `Store` says it can do. If that covers all that
+  `condition_for` returns, nothing is left to check afterward.
+- The store does all that it can, both of that condition and of your rules joined into one with just
+  the facts filled in. It returns a record just if both are true with each piece that it can't run
+  taken as true. Of the parts that `and` joins in `afterward`, the store could have run none.
 - `decide` and `holds` fail just if the record lacks a field that's mentioned, and `fields` lists
   just those fields.
 
