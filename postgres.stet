@@ -3,15 +3,16 @@
 
 pub module
 
-part core/sql_column
+part core/sql_column, core/sql_writing
 
 must only panic explicitly
 must terminate
 
 import sql { Fragment }
 
-import ./core/column { ColumnType }
-import ./residual { Store }
+import ./core/column { Check, ColumnType }
+import ./core/rules { default_effort }
+import ./residual { Comparison, Condition, Facts, Operator, RuleSet, Store, Value }
 
 // Says which column has each field. T is a type of your own that stands for the table.
 pub type Table<T> { columns: Map<Text, Column<T>> }
@@ -34,3 +35,27 @@ pub fn Table.new(take fields: List<(Text, Column<T>)>) -> Table<T> fails Repeate
 
 // The store that has this table's fields, and can do everything.
 pub fn Table.store(self) -> Store { Store { fields: @columns.keys() } }
+
+// A condition on the rows of the table T, which goes in a statement as any fragment does.
+pub type SqlCondition<T> = Fragment<ConditionOn<T>>
+pub type ConditionOn<T> {}
+
+// A row qualifies if it meets `sql` and then `afterward`. `in_store` is the condition that `sql`
+// stands for, to print or to keep.
+pub data SqlFilter<T> { sql: SqlCondition<T>, in_store: Condition, afterward: Condition }
+
+// Returns the filter that the rules give for this table's store, with the store's part as SQL.
+pub fn Table.filter_for<T, Outcome: Owned + Copy + Equal>(
+  self,
+  rules: RuleSet<Outcome>,
+  wanted: Outcome,
+  known: Facts,
+  effort: Size = default_effort,
+) -> SqlFilter<T> {
+  filter = rules.filter_for(wanted, known, @store(), effort)
+  SqlFilter {
+    sql: "({@condition_sql(filter.in_store)})",
+    in_store: filter.in_store,
+    afterward: filter.afterward,
+  }
+}

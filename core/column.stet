@@ -40,14 +40,33 @@ fn is_uuid(text: [u8]) -> Bool {
 // A question about one column, with only such values as the database accepts for it.
 pub type Check =
   | fails_always
-  // The column equals one of these, none of which is null, or else it's null if `or_null`.
-  | one_of(List<Value>, or_null: Bool)
+  | is_null
+  | one_of(List<Value>)
   | number_limit(Operator, Int)
   | text_limit(Operator, Text)
   | has_item(Value)
+  | or_null(Check)
+  | negated(Check)
 
-// What `column operator value` asks of a column of this type.
-pub fn ColumnType.check_for(self, operator: Operator, value: Value) -> Check {
+// What `column operator value`, or its negation, asks of a column of this type.
+pub fn ColumnType.check_for(
+  self,
+  operator: Operator,
+  value: Value,
+  is_negated: Bool = false,
+) -> Check {
+  check = @plain_check(operator, value)
+  if not is_negated { return check }
+
+  // An index can't answer a negation, but it can find the other numbers and the nulls.
+  if check is :number_limit(_, limit) and operator.complement() is some(opposite) {
+    return :or_null(:number_limit(opposite, limit))
+  }
+
+  :negated(check)
+}
+
+fn ColumnType.plain_check(self, operator: Operator, value: Value) -> Check {
   match (self, operator, value) {
     (_, :equal, _) => @one_of([value])
     (_, :is_in, :list(items)) => @one_of(items)
@@ -61,7 +80,12 @@ pub fn ColumnType.check_for(self, operator: Operator, value: Value) -> Check {
 
 fn ColumnType.one_of(self, values: [Value]) -> Check {
   possible = values.filter(value => value is not :null and @can_hold(value))
-  :one_of(possible, or_null: values.has(:null))
+  match (possible.is_empty(), values.has(:null)) {
+    (true, false) => :fails_always
+    (true, true) => :is_null
+    (false, false) => :one_of(possible)
+    (false, true) => :or_null(:one_of(possible))
+  }
 }
 
 // A limit with a zero character can't be sent. But no column's text has one, so none lies between

@@ -29,9 +29,9 @@ test "a uuid column holds only the usual spelling" {
 
 test "values that a column can't hold are left out of a list" {
   expect ColumnType.single(:smallint).check_for(:is_in, value(`[2, "3", null, 40000, [2]]`))
-    == :one_of([:number(2)], or_null: true)
+    == :or_null(:one_of([:number(2)]))
   expect ColumnType.array(:text).check_for(:is_in, value(`["a", ["a", null], ["\u0000"], [1]]`))
-    == :one_of([value(`["a", null]`)], or_null: false)
+    == :one_of([value(`["a", null]`)])
 }
 
 test "a limit is cut at its first zero character" {
@@ -48,4 +48,11 @@ test "only numbers and texts have limits, and only arrays have items" {
   expect ColumnType.single(:text).check_for(:contains, :text("e")) == :fails_always
   expect ColumnType.array(:smallint).check_for(:contains, :number(40_000)) == :fails_always
   expect ColumnType.array(:smallint).check_for(:contains, :null) == :has_item(:null)
+}
+
+test "a negated limit on a number becomes the opposite limit, or null" {
+  expect ColumnType.single(:smallint).check_for(:greater, :number(2), is_negated: true)
+    == :or_null(:number_limit(:at_most, 2))
+  expect ColumnType.single(:text).check_for(:greater, :number(2), is_negated: true)
+    == :negated(:fails_always)
 }

@@ -1,0 +1,12 @@
+// Helpers for the tests that run on a real PostgreSQL.
+import residual { Facts, Rule, RuleSet, parse }
+import server/db
+import server/test_db
+
+// It puts "a" before "Z".
+pub const create_english =
+  db.step("english", "create collation english (provider = icu, locale = 'en')")
+
+pub fn allowing(condition: Str) -> RuleSet<Text> {
+  RuleSet { rules: [Rule { when: parse(condition), outcome: "allow" }], otherwise: "deny" }
+}
