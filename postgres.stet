@@ -10,6 +10,7 @@ must terminate
 
 import sql { Fragment }
 
+import ./core/bulk { Bulk }
 import ./core/column { Check, ColumnType }
 import ./core/rules { default_effort }
 import ./residual { Comparison, Condition, Facts, Operator, RuleSet, Store, Value }
@@ -40,6 +41,8 @@ pub fn Table.store(self) -> Store { Store { fields: @columns.keys() } }
 pub type SqlCondition<T> = Fragment<ConditionOn<T>>
 pub type ConditionOn<T> {}
 
+pub type TooLarge = bulk.TooLarge
+
 // A row qualifies if it meets `sql` and then `afterward`. `in_store` is the condition that `sql`
 // stands for, to print or to keep.
 pub data SqlFilter<T> { sql: SqlCondition<T>, in_store: Condition, afterward: Condition }
@@ -51,8 +54,9 @@ pub fn Table.filter_for<T, Outcome: Owned + Copy + Equal>(
   wanted: Outcome,
   known: Facts,
   effort: Size = default_effort,
-) -> SqlFilter<T> {
+) -> SqlFilter<T> fails TooLarge {
   filter = rules.filter_for(wanted, known, @store(), effort)
+  _ = Bulk.of(filter.in_store)
   SqlFilter {
     sql: "({@condition_sql(filter.in_store)})",
     in_store: filter.in_store,
