@@ -1,0 +1,143 @@
+// Filters that are run on a table of 100,000 rows, in a real PostgreSQL.
+import fake_net
+import net { Net }
+import residual { Facts, Rule, RuleSet, parse }
+import residual/postgres { SqlFilter, Table }
+import server/db
+import server/test_db
+
+import ./database { allowing, create_english }
+
+const create_documents = db.step(
+  "documents",
+  """
+    create table document (
+      id bigint primary key, owner_id bigint, level smallint, pages integer,
+      team text collate english, title varchar(20), key uuid,
+      shared_with bigint[], floors smallint[], tags varchar(20)[] collate english, links uuid[]);
+    insert into document
+      select n, n, 3 + n % 1000, n, 't' || n, 't' || n, lpad(n::text, 32, '0')::uuid,
+        array[n + 1], array[n % 20000], array['t' || n], array[lpad(n::text, 32, '0')::uuid]
+      from generate_series(1, 100000) n;
+    update document set team = 'web', level = 2, pages = null where id = 50;
+    update document set team = 'ops', level = null where id = 60;
+    create index on document (owner_id);
+    create index on document (level);
+    create index on document (pages);
+    create index on document (team);
+    create index on document (title);
+    create index on document (key);
+    create index on document using gin (shared_with);
+    create index on document using gin (floors);
+    create index on document using gin (tags);
+    create index on document using gin (links);
+    analyze document
+    """,
+)
+
+with fake_net.Network = test_db.network(),
+  Net = fake_net.FakeNet {},
+  test_db.TestDb = test_db.new([create_english, create_documents])
+
+type Documents {}
+
+fn documents() -> Table<Documents> {
+  Table.new([
+    ("owner", :bigint("d.owner_id")),
+    ("level", :smallint("level")),
+    ("pages", :integer("pages")),
+    ("team", :text("team")),
+    ("title", :varchar("title")),
+    ("key", :uuid("key")),
+    ("shared_with", :bigint_array("shared_with")),
+    ("floors", :smallint_array("floors")),
+    ("tags", :varchar_array("tags")),
+    ("links", :uuid_array("links")),
+  ])
+}
+
+fn ids_of(edit tx: db.Tx, filter: SqlFilter<Documents>) -> List<Int> {
+  tx.all<Int>("select id from document d where {filter.sql}").sorted()
+}
+
+fn whole_scans(edit tx: db.Tx) -> Int {
+  tx.all<Int>("select pg_stat_get_xact_numscans('document'::regclass)")[0]
+}
+
+// Also returns whether the whole table was scanned.
+fn find(edit tx: db.Tx, condition: Str) -> (List<Int>, Bool) {
+  before = whole_scans(edit tx)
+  ids = ids_of(edit tx, documents().filter_for(allowing(condition), "allow", Facts()))
+  (ids, whole_scans(edit tx) > before)
+}
+
+const key_7 = `"00000000-0000-0000-0000-000000000007"`
+const key_8 = `"00000000-0000-0000-0000-000000000008"`
+
+test "equality, lists, limits on numbers and items of arrays are found by their indexes" {
+  set_time_limit(120s)
+  cases: List<(Text, List<Int>)> = [
+    (`owner == 7 or team in ["web", "ops"] or shared_with contains 7`, [6, 7, 50, 60]),
+    ("not (level > 2)", [50, 60]),
+    ("level <= 2", [50]),
+    ("owner > 99999 or owner < 2", [1, 100_000]),
+    ("not (pages < 100000) or not (pages >= 2)", [1, 50, 100_000]),
+    ("not (level <= 9223372036854775807)", [60]),
+    (`level in [2, null, 40000, "2"]`, [50, 60]),
+    ("pages == null", [50]),
+    ("pages in [7, 8] or owner in [9, 10]", [7, 8, 9, 10]),
+    (`team == "t7" or title == "t8" or title in ["t9", "t10", "\u0000"]`, [7, 8, 9, 10]),
+    (
+      `team == "` + "long".repeat(10_000) + `" or tags contains "` + "long".repeat(10_000) + `"`,
+      [],
+    ),
+    ("key == {key_7}", [7]),
+    ("key in [{key_7}, {key_8}, \"nobody\"]", [7, 8]),
+    (`tags contains "t7" or links contains ` + key_8, [7, 8]),
+    ("floors contains 7", [7, 20_007, 40_007, 60_007, 80_007]),
+  ]
+
+  test_db.connect(connection => with db.Pool = db.new_pool(), db.Db = connection {
+    db.snapshot(tx => {
+      for (condition, ids) in cases {
+        expect (condition, find(edit tx, condition)) == (condition, (ids, false))
+      }
+
+      // No index helps here, which shows that a whole scan is noticed.
+      expect find(edit tx, "owner == level") == ([], true)
+    })
+  })
+}
+
+fn row(id: Int) -> Facts {
+  Map.of_pairs([
+    ("owner", :number(id)),
+    ("level", :number(3 + id % 1_000)),
+    ("team", :text("t{id}")),
+    ("shared_with", :list([:number(id + 1)])),
+  ])
+}
+
+test "a filter from 1,000 rules runs" {
+  set_time_limit(300s)
+  rules = RuleSet {
+    rules: List.filled_by(1_000, n => Rule {
+      when: parse(
+        "owner > {n * 90} and level == {n} and (team != \"t{n}\" or shared_with contains {n})"
+      ),
+      outcome: n % 2 == 0,
+    }),
+    otherwise: false,
+  }
+
+  filter = documents().filter_for(rules, true, Facts())
+  found = test_db.connect(connection => with db.Pool = db.new_pool(), db.Db = connection {
+    db.snapshot(tx => {
+      // As the README says, PostgreSQL would otherwise spend minutes on compiling the condition.
+      _ = tx.all<Text>("select set_config('jit', 'off', true)")
+      Set.of(ids_of(edit tx, filter))
+    })
+  })
+
+  for id in 1..=100_000 by 331 { expect found.has(id) == rules.decide(row(id)) }
+}
