@@ -56,9 +56,8 @@ pub fn Table.filter_for<T, Outcome: Owned + Copy + Equal>(
   effort: Size = default_effort,
 ) -> SqlFilter<T> fails TooLarge {
   filter = rules.filter_for(wanted, known, @store(), effort)
-  _ = Bulk.of(filter.in_store)
   SqlFilter {
-    sql: "({@condition_sql(filter.in_store)})",
+    sql: @sql_of(filter.in_store),
     in_store: filter.in_store,
     afterward: filter.afterward,
   }

@@ -30,7 +30,11 @@ TooLarge is Shown {
 }
 
 // What's been counted so far. It never passes a limit, since that fails at once.
-pub type Bulk { comparisons: Comparisons = 0, bytes: ByteCount = 0 }
+pub type Bulk {
+  comparisons: Comparisons = 0,
+  bytes: ByteCount = 0,
+  pub readonly longest_list: Size = 0,
+}
 
 type Comparisons = Int where 0 <= it <= max_comparisons
 type ByteCount = Int where 0 <= it <= max_bytes
@@ -74,6 +78,7 @@ fn Bulk.add_value(edit self, value: Value) fails TooLarge {
   printed = if value is :list(_) { 0 } else { "{value}".size }
   @bytes = ByteCount.of(@bytes + item_bytes + printed) else fail :bytes
   if value is :list(items) {
+    @longest_list = max(@longest_list, items.size)
     for item in items { @add_value(item) }
   }
 }

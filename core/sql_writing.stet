@@ -6,6 +6,24 @@
 // (see `Name`).
 part of postgres
 
+// Up to this size, it costs little to search a list from its start for each row.
+const max_short_list = 100
+
+fn Table.sql_of(self, condition: Condition) -> SqlCondition<T> fails TooLarge {
+  has_long_list = Bulk.of(condition).longest_list > max_short_list
+  written = @condition_sql(condition)
+  if has_long_list { "({written} and {planned_each_time<T>()})" } else { "({written})" }
+}
+
+// After a statement's fifth run, PostgreSQL may change to one plan for all values, if that looks
+// cheaper. It supposes that a list has 10 items, and searches the list from its start for each row.
+// So this condition, which is always true and never counts anything, looks very costly in any plan
+// that doesn't know its value.
+fn planned_each_time<T>() -> SqlCondition<T> {
+  is_counted = false
+  "(select count(*) from generate_series(1, 1000000000000) as n where {is_counted}) = 0"
+}
+
 fn Table.condition_sql(self, condition: Condition) -> SqlCondition<T> {
   match condition {
     :constant(true) => "true"

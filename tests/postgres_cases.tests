@@ -21,7 +21,8 @@ const create_documents = db.step(
       (3, 3, 2, 'Zoo', true, array[7, null], null),
       (4, 3, 3, 'ops', true, array[3], null),
       (5, null, 1, null, false, array[null]::bigint[], null),
-      (6, 9, 0, 'x'' or ''1''=''1', false, array[]::bigint[], null)
+      (6, 9, 0, 'x'' or ''1''=''1', false, array[]::bigint[], null);
+    analyze document
     """,
 )
 

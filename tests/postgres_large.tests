@@ -85,6 +85,7 @@ test "equality, lists, limits on numbers and items of arrays are found by their 
     ("not (level <= 9223372036854775807)", [60]),
     (`level in [2, null, 40000, "2"]`, [50, 60]),
     ("pages == null", [50]),
+    ("owner in [7, {List.filled_by(200, n => "-{n}").join(", ")}] or level == 2", [7, 50]),
     ("pages in [7, 8] or owner in [9, 10]", [7, 8, 9, 10]),
     (`team == "t7" or title == "t8" or title in ["t9", "t10", "\u0000"]`, [7, 8, 9, 10]),
     (
@@ -140,4 +141,31 @@ test "a filter from 1,000 rules runs" {
   })
 
   for id in 1..=100_000 by 331 { expect found.has(id) == rules.decide(row(id)) }
+}
+
+// A plan that's shared between runs searches each list from its start, which can take minutes here.
+test "a filter with long lists stays planned for its own values, however often it's run" {
+  set_time_limit(300s)
+  known: Facts = Map.of_pairs([
+    ("pages_known", :list(List.filled_by(200_000, n => :number(n + 4)))),
+    ("teams_known", :list(List.filled_by(200_000, n => :text("t{n + 3}")))),
+  ])
+
+  cases: List<(Text, List<Int>)> = [
+    ("pages not in pages_known and (team in teams_known or level == 2)", [3, 50]),
+    ("pages not in pages_known", [1, 2, 3, 50]),
+  ]
+
+  test_db.connect(connection => with db.Pool = db.new_pool(), db.Db = connection {
+    db.snapshot(tx => {
+      for (condition, ids) in cases {
+        filter = documents().filter_for(allowing(condition), "allow", known)
+        for _ in 0..8 { expect ids_of(edit tx, filter) == ids }
+      }
+
+      shared_plans =
+        tx.all<Int>("select generic_plans from pg_prepared_statements where custom_plans > 0")
+      expect not shared_plans.is_empty() and shared_plans.sum() == 0
+    })
+  })
 }
