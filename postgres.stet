@@ -12,8 +12,9 @@ import sql { Fragment }
 
 import ./core/bulk { Bulk }
 import ./core/column { Check, ColumnType }
+import ./core/fold { agrees }
 import ./core/rules { default_effort }
-import ./residual { Comparison, Condition, Facts, Operator, RuleSet, Store, Value }
+import ./residual { Comparison, Condition, Facts, Filter, Operator, RuleSet, Store, Value }
 
 // Says which column has each field. T is a type of your own that stands for the table.
 pub type Table<T> { columns: Map<Text, Column<T>> }
@@ -25,6 +26,21 @@ RepeatedField is Shown {
 }
 
 pub fn Table.new(take fields: List<(Text, Column<T>)>) -> Table<T> fails RepeatedField {
+  spec given = old fields
+
+  claim succeeds == every at in 0..given.size {
+    every before in 0..at { given[before].0 != given[at].0 }
+  }
+
+  claim if succeeds {
+    every field: Text {
+      result.has_column(field) == any entry in given { entry.0 == field }
+    }
+  }
+
+  claim terminates
+  claim never panics
+
   var columns = Map<Text, Column<T>>()
   for (field, column) in take fields {
     if columns.has(field) { fail RepeatedField { field } }
@@ -33,6 +49,8 @@ pub fn Table.new(take fields: List<(Text, Column<T>)>) -> Table<T> fails Repeate
 
   Table { columns }
 }
+
+pub spec fn Table.has_column(self, field: Text) -> Bool { @columns.has(field) }
 
 // The store that has this table's fields, and can do everything.
 pub fn Table.store(self) -> Store { Store { fields: @columns.keys() } }
@@ -55,10 +73,54 @@ pub fn Table.filter_for<T, Outcome: Owned + Copy + Equal>(
   known: Facts,
   effort: Size = default_effort,
 ) -> SqlFilter<T> fails TooLarge {
+  claim if succeeds {
+    Filter { in_store: result.in_store, afterward: result.afterward }
+      == rules.filter_for(wanted, known, @store(), effort)
+  }
+
+  claim every record: Facts {
+    if succeeds and agrees(record, known) {
+      (result.in_store.is_true(record) and result.afterward.is_true(record))
+        == (rules.outcome_for(record) == wanted)
+    }
+  }
+
+  spec has_every_column = every field: Text {
+    if rules.mentions(field) { known.has(field) or @has_column(field) }
+  }
+
+  claim if succeeds and has_every_column { result.afterward == :constant(true) }
+  claim terminates
+  claim never panics except ["deep recursion", "deep values"]
+
   filter = rules.filter_for(wanted, known, @store(), effort)
+  prove if has_every_column {
+    @store().understands(rules.condition_for(wanted, known, effort))
+  } by {
+    understands_its_own_fields(@store(), rules.condition_for(wanted, known, effort))
+  }
+
   SqlFilter {
     sql: @sql_of(filter.in_store),
     in_store: filter.in_store,
     afterward: filter.afterward,
   }
+}
+
+proof fn understands_its_own_fields(store: Store, condition: Condition) {
+  require store.can_compare_fields, store.can_negate, store.can_or
+  require every operator: Operator { store.operators.has(operator) }
+  require condition.is_normal()
+  require every field: Text {
+    if condition.mentions(field) { store.fields.has(field) }
+  }
+
+  claim store.understands(condition)
+}
+
+// As in residual.stet, this makes the prover build the generic method when it proves this file by
+// itself.
+// allow(unread): it's only here for the prover.
+fn call_generic_method(table: Table<Int>, rules: RuleSet<Int>, known: Facts) {
+  _ = table.filter_for(rules, 0, known)
 }

@@ -7,6 +7,7 @@ import ./core/fold { agrees }
 import ./core/rules { RuleSet, is_same_outcome }
 import ./core/store { Store }
 import ./core/value { Operator, Value }
+import ./postgres { Table }
 
 // `whole` has the known facts, and takes every other field from `rest`. So `rest` needn't have the
 // known fields, and is ignored where it does.

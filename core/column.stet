@@ -7,7 +7,9 @@ pub type Scalar = smallint | integer | bigint | boolean | text | uuid
 
 pub type ColumnType = single(Scalar) | array(Scalar)
 
-pub fn ColumnType.can_hold(self, value: Value) -> Bool {
+fn ColumnType.can_hold(self, value: Value) -> Bool {
+  claim result == @admits(value)
+
   match (self, value) {
     (:single(scalar), _) => scalar.can_hold(value)
     (:array(scalar), :list(items)) => items.all(item => scalar.can_hold(item))
@@ -15,7 +17,9 @@ pub fn ColumnType.can_hold(self, value: Value) -> Bool {
   }
 }
 
-pub fn Scalar.can_hold(self, value: Value) -> Bool {
+fn Scalar.can_hold(self, value: Value) -> Bool {
+  claim result == @admits(value)
+
   match (self, value) {
     (_, :null) | (:boolean, :flag(_)) | (:bigint, :number(_)) => true
     (:smallint, :number(number)) => i16.of(number) is not none
@@ -28,6 +32,8 @@ pub fn Scalar.can_hold(self, value: Value) -> Bool {
 
 // PostgreSQL reads other spellings too, but this is the only one that equals a column's value.
 fn is_uuid(text: [u8]) -> Bool {
+  claim result == is_usual_uuid(text)
+
   if text.size != 36 { return false }
   for at, byte in text {
     is_right = if at is 8 | 13 | 18 | 23 { byte == '-' } else { byte is '0'..='9' | 'a'..='f' }
@@ -55,6 +61,14 @@ pub fn ColumnType.check_for(
   value: Value,
   is_negated: Bool = false,
 ) -> Check {
+  claim every held: Value {
+    if @admits(held) {
+      result.is_met(held) == (operator.holds(held, value) != is_negated)
+    }
+  }
+
+  claim @accepts(result)
+
   check = @plain_check(operator, value)
   if not is_negated { return check }
 
@@ -67,6 +81,12 @@ pub fn ColumnType.check_for(
 }
 
 fn ColumnType.plain_check(self, operator: Operator, value: Value) -> Check {
+  claim every held: Value {
+    if @admits(held) { result.is_met(held) == operator.holds(held, value) }
+  }
+
+  claim @accepts(result)
+
   match (self, operator, value) {
     (_, :equal, _) => @one_of([value])
     (_, :is_in, :list(items)) => @one_of(items)
@@ -79,6 +99,12 @@ fn ColumnType.plain_check(self, operator: Operator, value: Value) -> Check {
 }
 
 fn ColumnType.one_of(self, values: [Value]) -> Check {
+  claim every held: Value {
+    if @admits(held) { result.is_met(held) == values.has(held) }
+  }
+
+  claim @accepts(result)
+
   possible = values.filter(value => value is not :null and @can_hold(value))
   match (possible.is_empty(), values.has(:null)) {
     (true, false) => :fails_always
@@ -91,6 +117,104 @@ fn ColumnType.one_of(self, values: [Value]) -> Check {
 // A limit with a zero character can't be sent. But no column's text has one, so none lies between
 // that limit and the part before its zero.
 fn text_limit(operator: Operator, limit: Str) -> Check {
+  require operator.is_ordering()
+  claim result is :text_limit(sent_operator, sent)
+    and sent_operator.is_ordering()
+    and has_no_zero(sent.bytes)
+    and every held: Text {
+      if has_no_zero(held.bytes) {
+        sent_operator.holds(:text(held), :text(sent)) == operator.holds(:text(held), :text(limit))
+      }
+    }
+
   (before, some(_)) = limit.cut(0) else return :text_limit(operator, limit)
+  prove every held: Text {
+    if has_no_zero(held.bytes) {
+      held.bytes != limit.bytes and limit.bytes.less(held.bytes) == before.bytes.less(held.bytes)
+    }
+  } by {
+    nothing_lies_between(held.bytes, limit.bytes, before.size)
+  }
+
   :text_limit(if operator is :less | :at_most { :at_most } else { :greater }, before)
+}
+
+proof fn nothing_lies_between(held: [u8], limit: [u8], zero_at: Int) {
+  require 0 <= zero_at < limit.size, limit[zero_at] == 0, has_no_zero(held)
+  claim limit.less(held) == limit[..zero_at].less(held)
+
+  if held.is_empty() or zero_at == 0 or held[0] != limit[0] {
+    less_past(limit, held, 0)
+    less_past(limit[..zero_at], held, 0)
+  } else {
+    less_past(limit, held, 1)
+    less_past(limit[..zero_at], held, 1)
+    nothing_lies_between(held[1..], limit[1..], zero_at - 1)
+  }
+}
+
+// The claims above are written in terms of these, which say what PostgreSQL does. Only tests on a
+// real database show that they're right.
+
+// Whether a row's column of this type could have the value.
+pub spec fn ColumnType.admits(self, value: Value) -> Bool {
+  value is :null or match self {
+    :single(scalar) => scalar.admits(value)
+    :array(scalar) => value is :list(items) and every item in items { scalar.admits(item) }
+  }
+}
+
+pub spec fn Scalar.admits(self, value: Value) -> Bool {
+  match value {
+    :null => true
+    :flag(_) => self == :boolean
+    :number(number) => self == :bigint
+      or (self == :integer and -2_147_483_648 <= number <= 2_147_483_647)
+      or (self == :smallint and -32_768 <= number <= 32_767)
+    :text(text) =>
+      (self == :text and has_no_zero(text.bytes)) or (self == :uuid and is_usual_uuid(text.bytes))
+    :list(_) => false
+  }
+}
+
+pub spec fn has_no_zero(text: [u8]) -> Bool {
+  every byte in text { byte != 0 }
+}
+
+pub spec fn is_usual_uuid(text: [u8]) -> Bool {
+  text.size == 36 and every at, byte in text {
+    if at == 8 or at == 13 or at == 18 or at == 23 {
+      byte == '-'
+    } else {
+      '0' <= byte <= '9' or 'a' <= byte <= 'f'
+    }
+  }
+}
+
+// Whether the check's SQL is true, and neither false nor null, where the column has this value.
+pub spec fn Check.is_met(self, held: Value) -> Bool {
+  match self {
+    :fails_always => false
+    :is_null => held is :null
+    :one_of(values) => held is not :null and values.has(held)
+    :number_limit(operator, limit) => held is :number(_) and operator.holds(held, :number(limit))
+    :text_limit(operator, limit) => held is :text(_) and operator.holds(held, :text(limit))
+    :has_item(item) => held is :list(items) and items.has(item)
+    :or_null(inner) => inner.is_met(held) or held is :null
+    :negated(inner) => not inner.is_met(held)
+  }
+}
+
+// Whether the database accepts the check's SQL and values for a column of this type.
+pub spec fn ColumnType.accepts(self, check: Check) -> Bool {
+  match check {
+    :fails_always | :is_null => true
+    :one_of(values) => every value in values { value is not :null and @admits(value) }
+    :number_limit(operator, _) =>
+      operator.is_ordering() and self is :single(:smallint | :integer | :bigint)
+    :text_limit(operator, limit) =>
+      operator.is_ordering() and self is :single(:text | :uuid) and has_no_zero(limit.bytes)
+    :has_item(item) => self is :array(scalar) and scalar.admits(item)
+    :or_null(inner) | :negated(inner) => @accepts(inner)
+  }
 }

@@ -10,6 +10,8 @@ part of postgres
 const max_short_list = 100
 
 fn Table.sql_of(self, condition: Condition) -> SqlCondition<T> fails TooLarge {
+  proved require condition.is_normal(), @store().understands(condition)
+
   has_long_list = Bulk.of(condition).longest_list > max_short_list
   written = @condition_sql(condition)
   if has_long_list { "({written} and {planned_each_time<T>()})" } else { "({written})" }
@@ -25,6 +27,8 @@ fn planned_each_time<T>() -> SqlCondition<T> {
 }
 
 fn Table.condition_sql(self, condition: Condition) -> SqlCondition<T> {
+  proved require condition.is_normal(), @store().understands(condition)
+
   match condition {
     :constant(true) => "true"
     :constant(false) => "false"
@@ -55,6 +59,11 @@ fn joined<T>(needs_all: Bool, parts: [SqlCondition<T>]) -> SqlCondition<T> {
 fn negation<T>(inner: SqlCondition<T>) -> SqlCondition<T> { "({inner}) is not true" }
 
 fn Table.comparison_sql(self, comparison: Comparison, is_negated: Bool) -> SqlCondition<T> {
+  proved require comparison.left is :field(_)
+  proved require every field: Text {
+    if comparison.mentions(field) { @has_column(field) }
+  }
+
   Comparison { left, operator, right } = comparison
   :field(field) = left else panic("the store's part has a field on each comparison's left")
   column = @column_of(field)
@@ -72,6 +81,8 @@ fn Table.column_of(self, field: Text) -> read Column<T> {
 }
 
 fn Column.check_sql(self, check: Check) -> SqlCondition<T> {
+  proved require @column_type().accepts(check)
+
   name = @any_name()
   match check {
     :fails_always => "false"

@@ -18,6 +18,7 @@ pub data Call<Outcome: Owned + Copy + Equal> {
   wanted: Outcome,
   known: Facts,
   store: Store,
+  table: Table<Int>,
   record: Facts,
   effort: Size,
 }
@@ -39,9 +40,10 @@ pub fn with_each_kind_of_outcome(
 }
 
 fn make_each_call<Outcome: Owned + Copy + Equal>(call: Call<Outcome>) {
-  Call { rules, wanted, known, store, record, effort } = call
+  Call { rules, wanted, known, store, table, record, effort } = call
   _ = rules.fields()
   _ = decide_in_two_steps(rules, known, record, effort)
   _ = store_keeps(rules, wanted, known, store, record, effort)
   _ = passes_filter(rules, wanted, known, store, record, effort)
+  _ = table.filter_for(rules, wanted, known, effort) catch _ { return }
 }
