@@ -2,7 +2,8 @@
 
 A Stet package that specializes ordered rules to the facts that you already know. A server knows
 who's asking, while only the database knows each record. Fill in the user, and you get back a smaller
-rule set, or a filter that's split into a part for the store and a part to check afterward.
+rule set, or a filter that's split into a part for the store and a part to check afterward. If
+the store is [PostgreSQL](#postgresql), the package writes the SQL.
 
 Add it to your program with `stet add DIR local/residual`, where DIR is this folder.
 
@@ -80,19 +81,141 @@ paste them into a condition's text.
 - `in` and `contains` ask about the items of a list, and are false if there's no list.
 - `not` turns false into true, so `not (level > 2)` and `level != 2` both hold of a null level.
 
-To make a query, walk the cases of `filter.in_store`, or of any other condition that's returned by
-`specialize`, `condition_for` or `filter_for`. Only comparisons are negated, and each has a field on
-its left. A group has at least two parts, none of which is a constant or a group of its own kind.
+To make a query for a store other than PostgreSQL, walk the cases of `filter.in_store`, or of any
+other condition that's returned by `specialize`, `condition_for` or `filter_for`. Only comparisons
+are negated, and each has a field on its left. A group has at least two parts, none of which is a
+constant or a group of its own kind.
 
 Your query has to mean what's described above. In SQL, write a negation as
 `(level > ?) IS NOT TRUE`, since `NOT` drops the rows with nulls. Use `IS NOT DISTINCT FROM` where
 `==` or `in` may have a null on both sides, and compare texts by a binary collation.
 
+## PostgreSQL
+
+Run `stet add sql` if your program has no database yet, and write `may use Sql` below this package's
+entry in package.stet. A program that doesn't import `local/residual/postgres` needs neither.
+
+```stet
+import local/residual { Facts, Rule, RuleSet, parse }
+import local/residual/postgres { Table }
+import server/db { Db }
+import settings
+import sql
+
+type Library {}
+
+Library is db.Schema {
+  steps = [
+    db.step(
+      "create_document",
+      """
+        create table document (
+          id bigint primary key, title text not null,
+          owner_id bigint, level smallint, team text, shared_with bigint[])
+        """,
+    ),
+  ]
+}
+
+// Give each table a type of its own.
+type Documents {}
+
+fn documents() -> Table<Documents> {
+  Table.new([
+    ("owner", :bigint("d.owner_id")),
+    ("level", :smallint("level")),
+    ("team", :text("team")),
+    ("shared_with", :bigint_array("shared_with")),
+  ])
+}
+
+fn access_rules() -> RuleSet<Text> {
+  RuleSet {
+    rules: [
+      Rule { when: parse("on_hold == true"), outcome: "deny" },
+      Rule { when: parse("owner == user.id"), outcome: "allow" },
+      Rule { when: parse("level > user.clearance"), outcome: "deny" },
+      Rule { when: parse("team in user.teams or shared_with contains user.id"), outcome: "allow" },
+    ],
+    otherwise: "deny",
+  }
+}
+
+data Document is sql.Row { id: Int, title: Text }
+
+// `on_hold` is no column, since only another service knows which documents are held.
+fn readable_titles(user: Facts, after_id: Int, held: Set<Int>) -> List<Text> {
+  filter = documents().filter_for(access_rules(), "allow", user)
+  rows = db.all<Document>(
+    "select id, title from document d where id > {after_id} and {filter.sql} order by id"
+  )
+
+  // Always check this part on each row. It needs the fields in `filter.afterward.fields()`.
+  rows
+    .filter(row => filter.afterward.holds(Map.of_pairs([("on_hold", :flag(held.has(row.id)))])))
+    .map(row => row.title)
+}
+
+fn main() {
+  url = settings.postgres("DATABASE_URL") else fail settings.invalid("DATABASE_URL", "is required")
+  var database = db.open(url.with_setting("jit", "off"), db.all_serializable())  // See below.
+  database.migrate<Library>()
+
+  user: Facts = Map.of_pairs([
+    ("user.id", :number(7)),
+    ("user.clearance", :number(2)),
+    ("user.teams", :list([:text("web"), :text("ops")])),
+  ])
+
+  with Db = database { Console.print("{readable_titles(user, 0, Set.of([2]))}") }
+}
+```
+
+| Call | What it gives |
+|-|-|
+| `Table.new(fields)` | A table's description. It fails with `RepeatedField` if a field is given twice. |
+| `table.filter_for(rules, outcome, known)` | `sql` for your statement, the condition `in_store` that it stands for, and `afterward`. It fails with `TooLarge` beyond the limits below. |
+| `table.store()` | The `Store` that the filter is split for, which has the table's fields and can do everything. |
+
+If every open field is a column, `afterward` is `true`, so the database can count and page by itself.
+
+- **A column** is `:smallint`, `:integer`, `:bigint`, `:boolean`, `:text`, `:varchar` or `:uuid`, or
+  an array of one of those, such as `:uuid_array`. Write its name as your statement would, in a string
+  literal. Any column or item may be null. Texts are in UTF-8, under any deterministic collation. A
+  uuid's value is its text, in lower case with hyphens. An array has one dimension, numbered from 1.
+- **Give each column its exact type.** `stet test` checks your statements against the schema, and
+  finds a wrong name or a number that's called a text. It doesn't find a `bigint` that's called a
+  `:smallint`, whose larger values would then equal nothing in your rules.
+- **`filter.sql` is a `sql.Fragment`,** which brings its own brackets and values. It means what
+  [Conditions](#conditions) describes, even for a value that the column could never hold. For a row
+  that fails, it may be null and not false. So to negate it, write `{filter.sql} is not true`.
+- **An ordinary index** serves `==` with a value and `in` with a list, on numbers, texts and uuids,
+  and a number's ordering against a number, negated or not. A GIN index serves `contains` with a
+  value other than null.
+- **Turn `jit` off if you have hundreds of rules and a large table,** as the example does.
+  PostgreSQL otherwise compiles the whole condition first. On 100,000 rows, a filter from 1,000 rules
+  took under 2 s without `jit`, and with it hadn't finished after four minutes.
+
+### Limits
+
+`TooLarge` says which of these `in_store` has passed. With many rules, it can repeat a rule's
+comparisons several times. A filter from 1,000 rules of four comparisons each had about 9,000.
+
+- **65,000 comparisons.** One with a list counts once, however long that is. This leaves room for 500
+  values in the rest of your statement.
+- **250 MB of values,** where each value or item counts as it's printed, plus 16 bytes. That's about
+  ten million ids.
+- **2,000 levels of nesting,** where a group of 2 parts is one level, one of up to 4 is two, one of up
+  to 8 is three, and so on.
+
+If your statement takes its rows from server/tables, Stet itself refuses to send it with more than
+130 levels of brackets. Each level of "or" adds one, and a filter from 1,000 rules fits.
+
 ## What's proved
 
 These hold for all rules, facts and stores.
 
-- Every call in the table above ends, and so does printing a condition. None panics, unless it runs
+- Every call in the tables above ends, and so does printing a condition. None panics, unless it runs
   out of stack or memory.
 - A comparison means what's described above, for any two values.
 - Given the rest of a record, the remaining rules give the outcome that the originals give the whole,
@@ -109,6 +232,12 @@ These hold for all rules, facts and stores.
   taken as true. Of the parts that `and` joins in `afterward`, the store could have run none.
 - `decide` and `holds` fail just if the record lacks a field that's mentioned, and `fields` lists
   just those fields.
+- A table's description is refused just if it gives a field twice.
+- When a table gives a filter, `in_store` and `afterward` are those for its `store()`, so all of the
+  above holds of them. If every open field is a column, nothing is left afterward.
+- Before a comparison of a column with a value is written as SQL, it's restated with only values that
+  PostgreSQL accepts for the column's type. That changes the answer for nothing that the column can
+  hold. The SQL that's then written is only tested.
 
 ### Where the proofs stop
 
@@ -124,9 +253,25 @@ These hold for all rules, facts and stores.
   So put a long list of conditions in one `all_of` or `any_of`, and don't nest them one by one.
 - **What `stet add` reports.** Its 24 guards are all those checks of the stack's depth. Its 3 loops
   are the parser's, which are proved to end, but by claims, and `stet add` doesn't read those.
-- **Your translation into a query** isn't covered.
+- **SQL.** A proof can't see what a database does. Which values PostgreSQL accepts, and what it makes
+  of them, is written down in core/column.stet and taken as given. Your own translation for another
+  store isn't covered.
 
 ## What's only tested
+
+On a real PostgreSQL 15, which `stet test` starts:
+
+- That it returns a row just if `in_store` is true of it, and rejects no value. Every operator is
+  tried, negated and not, between every two types of column, and between each type and some 100
+  awkward values. So are drawn rule sets. Values stay out of the SQL text because it's only made from
+  string literals, which Stet's compiler enforces.
+- That indexes are used on a table of 100,000 rows, and that lists of 200,000 items and a filter from
+  1,000 rules run on it, the last with `jit` off.
+- That a condition at the limit on comparisons or on nesting runs, and one beyond it is refused. The
+  limit on megabytes was only run by hand.
+- The example above, in a program of its own (test/postgres_user.sh).
+
+With no database:
 
 - Reading and writing text and JSON.
 - That joining your rules into one condition keeps each comparison that the store can run within its
