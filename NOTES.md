@@ -1,7 +1,10 @@
 # Notes
 
 ## Open questions about the spec
-There are none.
+- **May a filter from 1,000 rules need `jit` to be off on a large table?** Here it does, as README.md
+  says. With PostgreSQL's default, compiling it for 100,000 rows hadn't finished after four minutes,
+  and a condition can't turn that off. Cutting the condition into subqueries still took a minute, and
+  lost the indexes.
 
 ## Rules that must always hold
 1. The remaining rules give the same outcome as my originals, however the other facts are filled in.
@@ -53,3 +56,5 @@ There are none.
   -0.0 is removed if the default is 0.0.
 - A field that's supplied as a known fact has that value in the SQL too, even if it's also a column.
 - Two fields may be given the same column.
+- A filter with a list of more than 100 items is planned again at each run. Its SQL ends with an extra
+  condition for that, which is always true.

@@ -203,8 +203,8 @@ comparisons several times. A filter from 1,000 rules of four comparisons each ha
 
 - **65,000 comparisons.** One with a list counts once, however long that is. This leaves room for 500
   values in the rest of your statement.
-- **250 MB of values,** where each value or item counts as it's printed, plus 16 bytes. That's about
-  ten million ids.
+- **250 MB of values,** where each value or item counts as it's printed, plus 16 bytes, and a quote
+  or a backslash counts twice. That's about ten million ids.
 - **2,000 levels of nesting,** where a group of 2 parts is one level, one of up to 4 is two, one of up
   to 8 is three, and so on.
 
@@ -251,8 +251,8 @@ These hold for all rules, facts and stores.
   `parse` and JSON limit how deep they can be, and test/depth.stet runs the deepest that those let
   in. Nothing limits one that you build from its cases: 10,000 levels took 4 GB, and 200,000 panic.
   So put a long list of conditions in one `all_of` or `any_of`, and don't nest them one by one.
-- **What `stet add` reports.** Its 24 guards are all those checks of the stack's depth. Its 3 loops
-  are the parser's, which are proved to end, but by claims, and `stet add` doesn't read those.
+- **What `stet add` reports.** It doesn't read claims. Those rule out its calls of `panic` and its
+  guards, apart from the checks of the stack's depth, and show that its 3 loops, the parser's, end.
 - **SQL.** A proof can't see what a database does. Which values PostgreSQL accepts, and what it makes
   of them, is written down in core/column.stet and taken as given. Your own translation for another
   store isn't covered.

@@ -10,8 +10,8 @@ pub const max_comparisons = 65_000
 // fewer of "or" alone.
 pub const max_levels = 2_000
 
-// A list that's sent as JSON can take up 268 MB there, and a whole statement 1 GB. With
-// `item_bytes` added for each item, neither is reached, however much has to be escaped.
+// server/db sends up to 256 MB of values, and a list that's sent as JSON can take up 268 MB in
+// PostgreSQL. With `item_bytes` added for each item, neither is reached.
 pub const max_bytes = 250_000_000
 const item_bytes = 16
 
@@ -32,7 +32,7 @@ TooLarge is Shown {
 // What's been counted so far. It never passes a limit, since that fails at once.
 pub type Bulk {
   comparisons: Comparisons = 0,
-  bytes: ByteCount = 0,
+  pub readonly bytes: ByteCount = 0,
   pub readonly longest_list: Size = 0,
 }
 
@@ -75,8 +75,10 @@ fn levels_for(part_count: Size) -> Size {
 }
 
 fn Bulk.add_value(edit self, value: Value) fails TooLarge {
-  printed = if value is :list(_) { 0 } else { "{value}".size }
-  @bytes = ByteCount.of(@bytes + item_bytes + printed) else fail :bytes
+  // A list in an array is escaped once as JSON, which is how a value is printed, and then again.
+  printed = if value is :list(_) { "" } else { "{value}" }
+  escapes = printed.bytes.count(byte => byte is '"' | '\\')
+  @bytes = ByteCount.of(@bytes + item_bytes + printed.size + escapes) else fail :bytes
   if value is :list(items) {
     @longest_list = max(@longest_list, items.size)
     for item in items { @add_value(item) }

@@ -1,9 +1,9 @@
 import ./condition { Comparison }
 import ./syntax { parse }
 
-test "a value counts as it's printed, with more for each item" {
+test "a value counts as it's printed, with more for each item, quote and backslash" {
   expect Bulk.of(parse(`a < b and (a != 100 or b in [null, "\u0001", [true]])`))
-    == Bulk { comparisons: 3, bytes: 3 + 4 + 8 + 4 + 6 * 16, longest_list: 3 }
+    == Bulk { comparisons: 3, bytes: 3 + 4 + 11 + 4 + 6 * 16, longest_list: 3 }
 }
 
 test levels_for {
