@@ -1,4 +1,3 @@
-import ./condition { Comparison }
 import ./syntax { parse }
 
 test "a value counts as it's printed, with more for each item, quote and backslash" {

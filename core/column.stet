@@ -143,12 +143,7 @@ proof fn nothing_lies_between(held: [u8], limit: [u8], zero_at: Int) {
   require 0 <= zero_at < limit.size, limit[zero_at] == 0, has_no_zero(held)
   claim limit.less(held) == limit[..zero_at].less(held)
 
-  if held.is_empty() or zero_at == 0 or held[0] != limit[0] {
-    less_past(limit, held, 0)
-    less_past(limit[..zero_at], held, 0)
-  } else {
-    less_past(limit, held, 1)
-    less_past(limit[..zero_at], held, 1)
+  if not held.is_empty() and zero_at > 0 and held[0] == limit[0] {
     nothing_lies_between(held[1..], limit[1..], zero_at - 1)
   }
 }
