@@ -1,9 +1,9 @@
 # residual
 
 A Stet package that specializes ordered rules to the facts that you already know. A server knows
-who's asking, while only the database knows each record. Fill in the user, and you get back a smaller
-rule set, or a filter that's split into a part for the store and a part to check afterward. If
-the store is [PostgreSQL](#postgresql), the package writes the SQL.
+who's asking, while only the database knows each record. Fill in the user, and you get back a
+smaller rule set, or a filter that's split into a part for the store and a part to check afterward.
+If the store is [PostgreSQL](#postgresql), the package writes the SQL.
 
 Add it to your program with `stet add DIR local/residual`, where DIR is this folder.
 
@@ -62,9 +62,9 @@ demo/main.stet is a longer example, with a table of documents.
 | `rules.fields()`, `condition.fields()` | The fields that a record needs. |
 
 A `Store` lists its `fields`. If it can't do everything, narrow its `operators`, or turn off
-`can_compare_fields`, `can_negate` or `can_or`. Rule sets, conditions and filters can be printed, and
-sent as JSON with `json.encode_deep`. Read them with `json.decode_strict`, since `json.decode` skips a
-name that it doesn't know, such as an `unless` beside a rule's `when`.
+`can_compare_fields`, `can_negate` or `can_or`. Rule sets, conditions and filters can be printed,
+and sent as JSON with `json.encode_deep`. Read them with `json.decode_strict`, since `json.decode`
+skips a name that it doesn't know, such as an `unless` beside a rule's `when`.
 
 ## Conditions
 
@@ -177,12 +177,14 @@ fn main() {
 | `table.filter_for(rules, outcome, known)` | `sql` for your statement, the condition `in_store` that it stands for, and `afterward`. It fails with `TooLarge` beyond the limits below. |
 | `table.store()` | The `Store` that the filter is split for, which has the table's fields and can do everything. |
 
-If every open field is a column, `afterward` is `true`, so the database can count and page by itself.
+If every open field is a column, `afterward` is `true`, so the database can count and page by
+itself.
 
 - **A column** is `:smallint`, `:integer`, `:bigint`, `:boolean`, `:text`, `:varchar` or `:uuid`, or
-  an array of one of those, such as `:uuid_array`. Write its name as your statement would, in a string
-  literal. Any column or item may be null. Texts are in UTF-8, under any deterministic collation. A
-  uuid's value is its text, in lower case with hyphens. An array has one dimension, numbered from 1.
+  an array of one of those, such as `:uuid_array`. Write its name as your statement would, in a
+  string literal. Any column or item may be null. Texts are in UTF-8, under any deterministic
+  collation. A uuid's value is its text, in lower case with hyphens. An array has one dimension,
+  numbered from 1.
 - **Give each column its exact type.** `stet test` checks your statements against the schema, and
   finds a wrong name or a number that's called a text. It doesn't find a `bigint` that's called a
   `:smallint`, whose larger values would then equal nothing in your rules.
@@ -193,20 +195,20 @@ If every open field is a column, `afterward` is `true`, so the database can coun
   and a number's ordering against a number, negated or not. A GIN index serves `contains` with a
   value other than null.
 - **Turn `jit` off if you have hundreds of rules and a large table,** as the example does.
-  PostgreSQL otherwise compiles the whole condition first. On 100,000 rows, a filter from 1,000 rules
-  took under 2 s without `jit`, and with it hadn't finished after four minutes.
+  PostgreSQL otherwise compiles the whole condition first. On 100,000 rows, a filter from 1,000
+  rules took under 2 s without `jit`, and with it hadn't finished after four minutes.
 
 ### Limits
 
 `TooLarge` says which of these `in_store` has passed. With many rules, it can repeat a rule's
 comparisons several times. A filter from 1,000 rules of four comparisons each had about 9,000.
 
-- **65,000 comparisons.** One with a list counts once, however long that is. This leaves room for 500
-  values in the rest of your statement.
+- **65,000 comparisons.** One with a list counts once, however long that is. This leaves room for
+  500 values in the rest of your statement.
 - **250 MB of values,** where each value or item counts as it's printed, plus 16 bytes, and a quote
   or a backslash counts twice. That's about ten million ids.
-- **2,000 levels of nesting,** where a group of 2 parts is one level, one of up to 4 is two, one of up
-  to 8 is three, and so on.
+- **2,000 levels of nesting,** where a group of 2 parts is one level, one of up to 4 is two, one of
+  up to 8 is three, and so on.
 
 If your statement takes its rows from server/tables, Stet itself refuses to send it with more than
 130 levels of brackets. Each level of "or" adds one, and a filter from 1,000 rules fits.
@@ -218,8 +220,8 @@ These hold for all rules, facts and stores.
 - Every call in the tables above ends, and so does printing a condition. None panics, unless it runs
   out of stack or memory.
 - A comparison means what's described above, for any two values.
-- Given the rest of a record, the remaining rules give the outcome that the originals give the whole,
-  or one that's `==` to it. There are never more of them than you gave.
+- Given the rest of a record, the remaining rules give the outcome that the originals give the
+  whole, or one that's `==` to it. There are never more of them than you gave.
 - The remaining rules, the condition and both parts of a filter mention no field that was supplied,
   and none that the originals didn't. They all have the form that's described above.
 - The store's part never excludes a record that should qualify.
@@ -235,17 +237,17 @@ These hold for all rules, facts and stores.
 - A table's description is refused just if it gives a field twice.
 - When a table gives a filter, `in_store` and `afterward` are those for its `store()`, so all of the
   above holds of them. If every open field is a column, nothing is left afterward.
-- Before a comparison of a column with a value is written as SQL, it's restated with only values that
-  PostgreSQL accepts for the column's type. That changes the answer for nothing that the column can
-  hold. The SQL that's then written is only tested.
+- Before a comparison of a column with a value is written as SQL, it's restated with only values
+  that PostgreSQL accepts for the column's type. That changes the answer for nothing that the column
+  can hold. The SQL that's then written is only tested.
 
 ### Where the proofs stop
 
 - **Your own type of outcome.** Stet proves generic code one type at a time. Here that's Text, Bool,
   Int, F64, a variant that holds records, lists and maps, and a record with an `equals` of its own
-  that isn't even symmetric. The package only copies your outcomes and compares them by `==`, so your
-  type runs the same code, but it isn't proved for that type until you ask. To ask, put a claim on
-  your function that calls the package, as test/own_outcome.sh does. If your type has its own
+  that isn't even symmetric. The package only copies your outcomes and compares them by `==`, so
+  your type runs the same code, but it isn't proved for that type until you ask. To ask, put a claim
+  on your function that calls the package, as test/own_outcome.sh does. If your type has its own
   `equals`, that has to end and not panic.
 - **The stack.** Conditions and values are walked by recursion, whose depth is checked at run time.
   `parse` and JSON limit how deep they can be, and test/depth.stet runs the deepest that those let
@@ -253,20 +255,20 @@ These hold for all rules, facts and stores.
   So put a long list of conditions in one `all_of` or `any_of`, and don't nest them one by one.
 - **What `stet add` reports.** It doesn't read claims. Those rule out its calls of `panic` and its
   guards, apart from the checks of the stack's depth, and show that its 3 loops, the parser's, end.
-- **SQL.** A proof can't see what a database does. Which values PostgreSQL accepts, and what it makes
-  of them, is written down in core/column.stet and taken as given. Your own translation for another
-  store isn't covered.
+- **SQL.** A proof can't see what a database does. Which values PostgreSQL accepts, and what it
+  makes of them, is written down in core/column.stet and taken as given. Your own translation for
+  another store isn't covered.
 
 ## What's only tested
 
 On a real PostgreSQL 15, which `stet test` starts:
 
 - That it returns a row just if `in_store` is true of it, and rejects no value. Every operator is
-  tried, negated and not, between every two types of column, and between each type and some 100
-  awkward values. So are drawn rule sets. Values stay out of the SQL text because it's only made from
-  string literals, which Stet's compiler enforces.
-- That indexes are used on a table of 100,000 rows, and that lists of 200,000 items and a filter from
-  1,000 rules run on it, the last with `jit` off.
+  tried, negated and not, between every two types of column, and between each type and dozens of
+  awkward values. So are drawn rule sets. Values stay out of the SQL text because it's only made
+  from string literals, which Stet's compiler enforces.
+- That indexes are used on a table of 100,000 rows, and that lists of 200,000 items and a filter
+  from 1,000 rules run on it, the last with `jit` off.
 - That a condition at the limit on comparisons or on nesting runs, and one beyond it is refused. The
   limit on megabytes was only run by hand.
 - The example above, in a program of its own (test/postgres_user.sh).
