@@ -1,10 +1,10 @@
 # Notes
 
 ## Open questions about the spec
-- **May a filter from 1,000 rules need `jit` to be off on a large table?** Here it does, as README.md
-  says. With PostgreSQL's default, compiling it for 100,000 rows hadn't finished after four minutes,
-  and a condition can't turn that off. Cutting the condition into subqueries still took a minute, and
-  lost the indexes.
+- **May a filter from 1,000 rules need `jit` to be off on a large table?** Here it does, as
+  README.md says. With PostgreSQL's default, compiling it for 100,000 rows hadn't finished after
+  four minutes, and a condition can't turn that off. Cutting the condition into subqueries still
+  took a minute, and lost the indexes.
 
 ## Rules that must always hold
 1. The remaining rules give the same outcome as my originals, however the other facts are filled in.
@@ -36,9 +36,9 @@
 - A condition that's built in code has no limit on its depth. One that's nested many thousands deep
   can use up the memory or the stack. Adding 50,000 conditions to an "or" one level at a time takes
   20 s.
-- A fact's list may have any length, but it's copied into each rule that mentions it, and is searched
-  from its start for each record. With 100,000 ids, a filter from 100 such rules takes 2.5 GB, and
-  checking a million records afterward takes two minutes.
+- A fact's list may have any length, but it's copied into each rule that mentions it, and is
+  searched from its start for each record. With 100,000 ids, a filter from 100 such rules takes 2.5
+  GB, and checking a million records afterward takes two minutes.
 - Not every condition that `parse` accepts can be sent as JSON. `parse` refuses parentheses, lists
   and `not` that nest more than 200 deep, and JSON has room for about 250 levels of groups or lists.
   A result can be deeper than its rules, so one that's near either limit may fail to be encoded, or
@@ -52,9 +52,9 @@
   it can say everything twice. `afterward` may repeat what the store has checked in other words.
 - A record needs every field that's mentioned, even one that wouldn't change its answer.
 - A field's name is only a name: `doc.owner` isn't looked up inside `doc`.
-- Outcomes are compared by `==`. So no record gets the chosen outcome NaN, and a last rule that gives
-  -0.0 is removed if the default is 0.0.
+- Outcomes are compared by `==`. So no record gets the chosen outcome NaN, and a last rule that
+  gives -0.0 is removed if the default is 0.0.
 - A field that's supplied as a known fact has that value in the SQL too, even if it's also a column.
 - Two fields may be given the same column.
-- A filter with a list of more than 100 items is planned again at each run. Its SQL ends with an extra
-  condition for that, which is always true.
+- A filter with a list of more than 100 items is planned again at each run. Its SQL ends with an
+  extra condition for that, which is always true.

@@ -186,7 +186,7 @@ itself.
   collation. A uuid's value is its text, in lower case with hyphens. An array has one dimension,
   numbered from 1.
 - **Give each column its exact type.** `stet test` checks your statements against the schema, and
-  finds a wrong name or a number that's called a text. It doesn't find a `bigint` that's called a
+  finds a wrong name or a text that's called a number. It doesn't find a `bigint` that's called a
   `:smallint`, whose larger values would then equal nothing in your rules.
 - **`filter.sql` is a `sql.Fragment`,** which brings its own brackets and values. It means what
   [Conditions](#conditions) describes, even for a value that the column could never hold. For a row
