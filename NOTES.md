@@ -1,10 +1,12 @@
 # Notes
 
 ## Open questions about the spec
-- **May a filter from 1,000 rules need `jit` to be off on a large table?** Here it does, as
-  README.md says. With PostgreSQL's default, compiling it for 100,000 rows hadn't finished after
-  four minutes, and a condition can't turn that off. Cutting the condition into subqueries still
-  took a minute, and lost the indexes.
+- **Which number is a time column's `infinity`?** It has no Unix time, but tables use it for "never
+  expires". Here it's the greatest number, 9223372036854775807, and `-infinity` is the least. So
+  `expires > now` holds of it, as it does in SQL.
+- **May `==` on a time column count twice toward the limit of 65,000 comparisons?** Here it does,
+  and `in` counts three times. An index needs a lower and an upper bound, each is a value of its
+  own, and PostgreSQL rejects a statement with more than 65,535 values.
 
 ## Rules that must always hold
 1. The remaining rules give the same outcome as my originals, however the other facts are filled in.
@@ -22,6 +24,8 @@
     also pass the part afterward are exactly those that my rules give the outcome.
 11. No value in my rules or facts can become SQL text, or make the database reject the query.
 12. A program that makes no SQL needs no database and no permission.
+13. A time column's value is its Unix time in seconds, rounded down, in every comparison.
+14. The rows are the same whatever time zone the database or the connection is set to.
 
 ## Other rules that a user would notice
 - A fact is null, true or false, a whole number of 64 bits, a text, or a list of those. There are no

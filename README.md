@@ -194,9 +194,6 @@ itself.
 - **An ordinary index** serves `==` with a value and `in` with a list, on numbers, texts and uuids,
   and a number's ordering against a number, negated or not. A GIN index serves `contains` with a
   value other than null.
-- **Turn `jit` off if you have hundreds of rules and a large table,** as the example does.
-  PostgreSQL otherwise compiles the whole condition first. On 100,000 rows, a filter from 1,000
-  rules took under 2 s without `jit`, and with it hadn't finished after four minutes.
 
 ### Limits
 
@@ -212,6 +209,10 @@ comparisons several times. A filter from 1,000 rules of four comparisons each ha
 
 If your statement takes its rows from server/tables, Stet itself refuses to send it with more than
 130 levels of brackets. Each level of "or" adds one, and a filter from 1,000 rules fits.
+
+**A filter from hundreds of rules may need `jit` to be off on a large table,** as it is in the
+example. PostgreSQL otherwise compiles the whole condition first. On 100,000 rows, a filter from
+1,000 rules took under 2 s without `jit`, and with it hadn't finished after four minutes.
 
 ## What's proved
 
