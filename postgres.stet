@@ -3,7 +3,7 @@
 
 pub module
 
-part core/sql_column, core/sql_writing
+part core/sql_column, core/sql_time, core/sql_writing
 
 must only panic explicitly
 must terminate
@@ -11,7 +11,7 @@ must terminate
 import sql { Fragment }
 
 import ./core/bulk { Bulk }
-import ./core/column { Check, ColumnType }
+import ./core/column { Check, ColumnType, first_second, infinity, minus_infinity }
 import ./core/fold { agrees }
 import ./core/rules { default_effort }
 import ./residual { Comparison, Condition, Facts, Filter, Operator, RuleSet, Store, Value }

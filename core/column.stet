@@ -2,8 +2,15 @@
 // to for such a column.
 import ./value { Operator, Value }
 
-// Text and varchar hold the same values.
-pub type Scalar = smallint | integer | bigint | boolean | text | uuid
+// Text and varchar hold the same values, and so do timestamps with and without a time zone.
+pub type Scalar = smallint | integer | bigint | boolean | text | uuid | time
+
+// A time's value is its Unix time, rounded down to a second. PostgreSQL's times run from 4714 BC to
+// the end of 294276, and it has one more beyond each end.
+pub const first_second = -210_866_803_200
+const last_second = 9_224_318_015_999
+pub const minus_infinity = Int.min_value()
+pub const infinity = Int.max_value()
 
 pub type ColumnType = single(Scalar) | array(Scalar)
 
@@ -24,10 +31,17 @@ fn Scalar.can_hold(self, value: Value) -> Bool {
     (_, :null) | (:boolean, :flag(_)) | (:bigint, :number(_)) => true
     (:smallint, :number(number)) => i16.of(number) is not none
     (:integer, :number(number)) => i32.of(number) is not none
+    (:time, :number(number)) => next_time_from(number) == number
     (:text, :text(text)) => not text.has(0)
     (:uuid, :text(text)) => is_uuid(text)
     else => false
   }
+}
+
+// The least value that a time can have and that isn't below this number.
+fn next_time_from(number: Int) -> Int {
+  if number == minus_infinity { return number }
+  if number > last_second { infinity } else { max(number, first_second) }
 }
 
 // PostgreSQL reads other spellings too, but this is the only one that equals a column's value.
@@ -73,7 +87,7 @@ pub fn ColumnType.check_for(
   if not is_negated { return check }
 
   // An index can't answer a negation, but it can find the other numbers and the nulls.
-  if check is :number_limit(_, limit) and operator.complement() is some(opposite) {
+  if check is :number_limit(sent, limit) and sent.complement() is some(opposite) {
     return :or_null(:number_limit(opposite, limit))
   }
 
@@ -93,6 +107,7 @@ fn ColumnType.plain_check(self, operator: Operator, value: Value) -> Check {
     (:array(scalar), :contains, _) if scalar.can_hold(value) => :has_item(value)
     (_, :is_in | :contains, _) => :fails_always
     (:single(:smallint | :integer | :bigint), _, :number(limit)) => :number_limit(operator, limit)
+    (:single(:time), _, :number(limit)) => time_limit(operator, limit)
     (:single(:text | :uuid), _, :text(limit)) => text_limit(operator, limit)
     else => :fails_always
   }
@@ -112,6 +127,16 @@ fn ColumnType.one_of(self, values: [Value]) -> Check {
     (false, false) => :one_of(possible)
     (false, true) => :or_null(:one_of(possible))
   }
+}
+
+// The column is compared as it is, with its fraction of a second, so that an index can be used. So
+// "at most this second" has to become "before the next one starts".
+fn time_limit(operator: Operator, limit: Int) -> Check {
+  require operator.is_ordering()
+
+  if operator is :less | :at_least { return :number_limit(operator, next_time_from(limit)) }
+  if limit == infinity { return :number_limit(operator, limit) }
+  :number_limit(if operator == :at_most { :less } else { :at_least }, next_time_from(limit + 1))
 }
 
 // A limit with a zero character can't be sent. But no column's text has one, so none lies between
@@ -166,10 +191,17 @@ pub spec fn Scalar.admits(self, value: Value) -> Bool {
     :number(number) => self == :bigint
       or (self == :integer and -2_147_483_648 <= number <= 2_147_483_647)
       or (self == :smallint and -32_768 <= number <= 32_767)
+      or (self == :time and is_time(number))
     :text(text) =>
       (self == :text and has_no_zero(text.bytes)) or (self == :uuid and is_usual_uuid(text.bytes))
     :list(_) => false
   }
+}
+
+pub spec fn is_time(number: Int) -> Bool {
+  -210_866_803_200 <= number <= 9_224_318_015_999
+    or number == Int.min_value()
+    or number == Int.max_value()
 }
 
 pub spec fn has_no_zero(text: [u8]) -> Bool {
@@ -200,11 +232,14 @@ pub spec fn Check.is_met(self, held: Value) -> Bool {
   }
 }
 
-// Whether the database accepts the check's SQL and values for a column of this type.
+// Whether the database accepts the check's SQL and values for a column of this type. A limit on a
+// time is sent as the start of its second, so it mustn't split the times within that second.
 pub spec fn ColumnType.accepts(self, check: Check) -> Bool {
   match check {
     :fails_always | :is_null => true
     :one_of(values) => every value in values { value is not :null and @admits(value) }
+    :number_limit(operator, limit) if self == :single(:time) => is_time(limit)
+      and (operator is :less | :at_least or (operator.is_ordering() and limit == Int.max_value()))
     :number_limit(operator, _) =>
       operator.is_ordering() and self is :single(:smallint | :integer | :bigint)
     :text_limit(operator, limit) =>

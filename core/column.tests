@@ -56,3 +56,19 @@ test "a negated limit on a number becomes the opposite limit, or null" {
   expect ColumnType.single(:text).check_for(:greater, :number(2), is_negated: true)
     == :negated(:fails_always)
 }
+
+test "a limit on a time is moved to the start of a second" {
+  time = ColumnType.single(:time)
+  expect time.check_for(:less, :number(5)) == :number_limit(:less, 5)
+  expect time.check_for(:at_most, :number(5)) == :number_limit(:less, 6)
+  expect time.check_for(:greater, :number(5)) == :number_limit(:at_least, 6)
+  expect time.check_for(:greater, :number(5), is_negated: true) == :or_null(:number_limit(:less, 6))
+}
+
+test "a limit that no time can have is moved to the next that one can" {
+  time = ColumnType.single(:time)
+  expect time.check_for(:less, :number(first_second - 1)) == :number_limit(:less, first_second)
+  expect time.check_for(:at_most, :number(last_second)) == :number_limit(:less, infinity)
+  expect time.check_for(:at_most, :number(infinity)) == :number_limit(:at_most, infinity)
+  expect time.check_for(:equal, :number(last_second + 1)) == :fails_always
+}

@@ -10,6 +10,8 @@ pub type Column<T> =
   | text(Fragment<Name<T, Texts>>)
   | varchar(Fragment<Name<T, Texts>>)
   | uuid(Fragment<Name<T, Uuids>>)
+  | timestamptz(Fragment<Name<T, Times>>)
+  | timestamp(Fragment<Name<T, Times>>)
   | smallint_array(Fragment<Name<T, SmallintArrays>>)
   | integer_array(Fragment<Name<T, IntegerArrays>>)
   | bigint_array(Fragment<Name<T, BigintArrays>>)
@@ -27,6 +29,7 @@ pub type Numbers {}
 pub type Booleans {}
 pub type Texts {}
 pub type Uuids {}
+pub type Times {}
 pub type SmallintArrays {}
 pub type IntegerArrays {}
 pub type BigintArrays {}
@@ -43,6 +46,7 @@ fn Column.column_type(self) -> ColumnType {
     :boolean(_) => :single(:boolean)
     :text(_) | :varchar(_) => :single(:text)
     :uuid(_) => :single(:uuid)
+    :timestamptz(_) | :timestamp(_) => :single(:time)
     :smallint_array(_) => :array(:smallint)
     :integer_array(_) => :array(:integer)
     :bigint_array(_) => :array(:bigint)
@@ -59,6 +63,7 @@ fn Column.any_name(self) -> Fragment<Name<T, Anything>> {
     :boolean(name) => "{name}"
     :text(name) | :varchar(name) => "{name}"
     :uuid(name) => "{name}"
+    :timestamptz(name) | :timestamp(name) => "{name}"
     :smallint_array(name) => "{name}"
     :integer_array(name) => "{name}"
     :bigint_array(name) => "{name}"

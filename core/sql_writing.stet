@@ -88,8 +88,10 @@ fn Column.check_sql(self, check: Check) -> SqlCondition<T> {
     :fails_always => "false"
     :is_null => "{name} is null"
     :one_of(values) => @is_one_of(values)
-    :number_limit(operator, limit) =>
-      plain_comparison<T, Numbers>(@as_number(), operator, "{limit}")
+    :number_limit(operator, limit) => match self {
+      :timestamptz(time) | :timestamp(time) => compared_with_time(time, operator, limit)
+      else => plain_comparison<T, Numbers>(@as_number(), operator, "{limit}")
+    }
     :text_limit(operator, limit) =>
       plain_comparison<T, Texts>(@as_text(), operator, "{limit}::text")
     :has_item(:null) => "to_jsonb({name}) @> '[null]'"
@@ -104,7 +106,7 @@ fn Column.check_sql(self, check: Check) -> SqlCondition<T> {
 // deterministic collation, so the column keeps its own, which is its index's.
 fn Column.is_one_of(self, values: [Value]) -> SqlCondition<T> {
   sent = values.map(as_sent)
-  if @column_type() is :single(_) and sent is [only] { return "{@any_name()} = {only}" }
+  if @column_type() is :single(_) and sent is [only] { return "{@as_value()} = {only}" }
   match self {
     :smallint(name) => "{name} = any({sent}::smallint[])"
     :integer(name) => "{name} = any({sent}::integer[])"
@@ -112,6 +114,7 @@ fn Column.is_one_of(self, values: [Value]) -> SqlCondition<T> {
     :boolean(name) => "{name} = any({sent}::boolean[])"
     :text(name) | :varchar(name) => "{name} = any({sent}::text[])"
     :uuid(name) => "{name} = any({sent}::uuid[])"
+    :timestamptz(name) | :timestamp(name) => "{unix_time(name)} = any({sent}::bigint[])"
     // An array can't hold lists of different sizes, so they go as JSON.
     else => "to_jsonb({@any_name()}) = any({sent}::jsonb[])"
   }
@@ -145,12 +148,15 @@ fn as_sent(value: Value) -> sql.Value {
 // Columns of any two types can be compared as JSON, which tells kinds of value apart just as the
 // package does, and has no collation. Numbers and texts are quicker to compare as they are.
 fn Column.compared_with(self, operator: Operator, other: Column<T>) -> SqlCondition<T> {
-  (left, right) = (@any_name(), other.any_name())
+  (left, right) = (@as_value(), other.as_value())
   match (@column_type(), operator, other.column_type()) {
     (_, :is_in, :array(_)) => "to_jsonb({right}) @> jsonb_build_array({left})"
     (:array(_), :contains, _) => "to_jsonb({left}) @> jsonb_build_array({right})"
-    (:single(:smallint | :integer | :bigint), _, :single(:smallint | :integer | :bigint)) =>
-      plain_comparison(@as_number(), operator, other.as_number())
+    (
+      :single(:smallint | :integer | :bigint | :time),
+      _,
+      :single(:smallint | :integer | :bigint | :time),
+    ) => plain_comparison(@as_number(), operator, other.as_number())
     (:single(:text | :uuid), _, :single(:text | :uuid)) =>
       plain_comparison(@as_text(), operator, other.as_text())
     (_, :equal, _) => "to_jsonb({left}) is not distinct from to_jsonb({right})"
@@ -158,12 +164,20 @@ fn Column.compared_with(self, operator: Operator, other: Column<T>) -> SqlCondit
   }
 }
 
-// One side of a comparison of two numbers or two texts.
+// The column's value as the rules see it, for SQL that's valid whatever its type.
+fn Column.as_value(self) -> Fragment<Name<T, Anything>> {
+  if self is :timestamptz(name) | :timestamp(name) { "{unix_time(name)}" } else { @any_name() }
+}
+
+// One side of a comparison of two numbers, two texts or two times.
 type Side<T, Kind> {}
 
 fn Column.as_number(self) -> Fragment<Side<T, Numbers>> {
-  :smallint(name) | :integer(name) | :bigint(name) = self else panic("its type was tested")
-  "{name}"
+  match self {
+    :smallint(name) | :integer(name) | :bigint(name) => "{name}"
+    :timestamptz(name) | :timestamp(name) => unix_time(name)
+    else => panic("its type was tested")
+  }
 }
 
 // The collation "C" orders texts by their bytes.

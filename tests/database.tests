@@ -7,6 +7,8 @@ import server/test_db
 pub const create_english =
   db.step("english", "create collation english (provider = icu, locale = 'en')")
 
+pub const zones: List<Text> = ["UTC", "America/New_York", "Asia/Tokyo"]
+
 pub fn allowing(condition: Str) -> RuleSet<Text> {
   RuleSet { rules: [Rule { when: parse(condition), outcome: "allow" }], otherwise: "deny" }
 }
