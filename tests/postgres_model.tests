@@ -9,7 +9,7 @@ import residual/postgres { SqlFilter, Table }
 import server/db
 import server/test_db
 
-import ./database { create_english }
+import ./database { create_english, zones }
 import ./model { Verdict, compared }
 
 // The two sides have different collations, which PostgreSQL refuses to mix.
@@ -19,13 +19,13 @@ const create_samples = db.step(
     create collation swedish (provider = icu, locale = 'sv');
     create table sample (
       a_smallint smallint, a_integer integer, a_bigint bigint,
-      a_boolean boolean, a_uuid uuid,
+      a_boolean boolean, a_uuid uuid, a_timestamptz timestamptz, a_timestamp timestamp,
       a_text text collate english, a_varchar varchar(40) collate english,
       a_smallint_array smallint[], a_integer_array integer[], a_bigint_array bigint[],
       a_boolean_array boolean[], a_uuid_array uuid[],
       a_text_array text[] collate english, a_varchar_array varchar(40)[] collate english,
       b_smallint smallint, b_integer integer, b_bigint bigint,
-      b_boolean boolean, b_uuid uuid,
+      b_boolean boolean, b_uuid uuid, b_timestamptz timestamptz, b_timestamp timestamp,
       b_text text collate swedish, b_varchar varchar(40) collate swedish,
       b_smallint_array smallint[], b_integer_array integer[], b_bigint_array bigint[],
       b_boolean_array boolean[], b_uuid_array uuid[],
@@ -49,6 +49,8 @@ fn samples() -> Table<Samples> {
     ("a_text", :text("a_text")),
     ("a_varchar", :varchar("a_varchar")),
     ("a_uuid", :uuid("a_uuid")),
+    ("a_timestamptz", :timestamptz("a_timestamptz")),
+    ("a_timestamp", :timestamp("a_timestamp")),
     ("a_smallint_array", :smallint_array("a_smallint_array")),
     ("a_integer_array", :integer_array("a_integer_array")),
     ("a_bigint_array", :bigint_array("a_bigint_array")),
@@ -63,6 +65,8 @@ fn samples() -> Table<Samples> {
     ("b_text", :text("b_text")),
     ("b_varchar", :varchar("b_varchar")),
     ("b_uuid", :uuid("b_uuid")),
+    ("b_timestamptz", :timestamptz("b_timestamptz")),
+    ("b_timestamp", :timestamp("b_timestamp")),
     ("b_smallint_array", :smallint_array("b_smallint_array")),
     ("b_integer_array", :integer_array("b_integer_array")),
     ("b_bigint_array", :bigint_array("b_bigint_array")),
@@ -78,6 +82,25 @@ const low_key = "00000000-0000-0000-0000-000000000000"
 
 // It has whatever has to be escaped in SQL, in an array or in JSON.
 const awkward = "x', \"\\\{}\n\u{1}\u{7f} 😀"
+
+// Each time as it's stored, and its value.
+const times: List<(Text, Int)> = [
+  ("1970-01-01 00:00:01+00", 1),
+  ("1970-01-01 00:00:02+00", 2),
+  ("1970-01-01 00:00:01.999999+00", 1),
+  ("1969-12-31 23:59:59.75+00", -1),
+  // New York's clocks show 1:30 at both of these.
+  ("2027-11-07 05:30:00.5+00", 1_825_565_400),
+  ("2027-11-07 06:30:00+00", 1_825_569_000),
+  ("0001-12-31 23:59:59.000001+00 BC", -62_135_596_801),
+  ("4714-11-24 00:00:00+00 BC", -210_866_803_200),
+  ("294276-12-31 23:59:59+00", 9_224_318_015_999),
+  ("294276-12-31 23:59:59.999999+00", 9_224_318_015_999),
+  ("-infinity", Int.min_value()),
+  ("infinity", Int.max_value()),
+]
+
+fn is_time(field: Str) -> Bool { field.contains("timestamp") }
 
 fn numbers(items: [Int]) -> List<Value> { items.map(number => :number(number)) }
 
@@ -105,6 +128,7 @@ fn values_of(type_name: Str) -> List<Value> {
     "smallint" => numbers([1, 2, 0, -32_768, 32_767])
     "integer" => numbers([1, 2, 10, 32_768, -2_147_483_648, 2_147_483_647])
     "bigint" => numbers([1, 2, 10, 2_147_483_648, Int.min_value(), Int.max_value()])
+    "timestamptz" | "timestamp" => numbers(times.map(time => time.1))
     "boolean" => [Value.flag(true), :flag(false)]
     "uuid" => texts([key, low_key, "ffffffff-ffff-ffff-ffff-ffffffffffff"])
     else =>
@@ -115,18 +139,22 @@ fn values_of(type_name: Str) -> List<Value> {
 const most_values = 13
 
 // Row n has the n-th pairing of a value on one side with a value on the other.
+fn position_in_row(n: Int, field: Str) -> Int {
+  if field.starts_with("a") { n / most_values } else { n % most_values }
+}
+
 fn rows() -> List<Facts> {
   columns = samples().store().fields.map(field => (field, values_of(field[2..])))
   List.filled_by(most_values * most_values, n => Map.of(columns, ((field, values)) => {
-    at = if field.starts_with("a") { n / most_values } else { n % most_values }
-    (field, values[at % values.size])
+    (field, values[position_in_row(n, field) % values.size])
   }))
 }
 
 // Everything that some column holds, and more that none can.
 fn operands() -> List<Value> {
   held = samples().store().fields.flat_map(field => values_of(field[2..]))
-  unheld = numbers([-32_769, -2_147_483_649])
+  unheld = numbers([-32_769, -2_147_483_649, -210_866_803_201, 9_224_318_016_000])
+    + numbers([9_224_318_015_998, Int.min_value() + 1, Int.max_value() - 1])
     + texts(["\0", "a\0", "a\0b\0", "{key}\0", key.upper_ascii(), key.replace("-", ""), "\{1}"])
   lists: List<List<Value>> = [
     Set.of(held + unheld).keys(),
@@ -142,16 +170,24 @@ fn operands() -> List<Value> {
 
 fn add_rows(records: [Facts]) {
   for id, record in records {
-    members = record.map((field, value) => "{json.quote(field)}: {value}").join(", ")
-    object = "\{\"id\": {id}, {members}}"
+    members = record.map((field, value) => {
+      is_stored_as_is = value is :null or not is_time(field)
+      stored = if is_stored_as_is { value } else { :text(times[position_in_row(id, field) - 1].0) }
+      "{json.quote(field)}: {stored}"
+    })
+
+    object = "\{\"id\": {id}, {members.join(", ")}}"
     _ = db.execute(
       "insert into sample select * from jsonb_populate_record(null::sample, {object}::jsonb)"
     )
   }
 }
 
-fn ids_of(filter: SqlFilter<Samples>) -> List<Int> {
-  db.all<Int>("select id from sample where {filter.sql} order by id")
+fn ids_of(filter: SqlFilter<Samples>, zone: Text) -> List<Int> {
+  db.snapshot(tx => {
+    _ = tx.all<Text>("select set_config('timezone', {zone}, true)")
+    tx.all<Int>("select id from sample where {filter.sql} order by id")
+  })
 }
 
 fn ids_where(records: [Facts], is_wanted: fn(Facts) -> Bool) -> List<Int> {
@@ -159,7 +195,7 @@ fn ids_where(records: [Facts], is_wanted: fn(Facts) -> Bool) -> List<Int> {
 }
 
 // Tries every operator, negated and not, between each of the fields and each of the operands.
-fn check_comparisons(fields: [Text], others: [Operand], records: [Facts]) {
+fn check_comparisons(fields: [Text], others: [Operand], records: [Facts], zone: Text = "UTC") {
   table = samples()
   test_db.connect(connection => with db.Pool = db.new_pool(), db.Db = connection {
     add_rows(records)
@@ -169,7 +205,7 @@ fn check_comparisons(fields: [Text], others: [Operand], records: [Facts]) {
           plain = compared(:field(field), operator, other)
           for when in [plain, :negated(plain)] {
             rules = RuleSet { rules: [Rule { when, outcome: true }], otherwise: false }
-            found = ids_of(table.filter_for(rules, true, Facts()))
+            found = ids_of(table.filter_for(rules, true, Facts()), zone)
             expected = ids_where(records, record => model.is_met(when, Facts(), record))
             expect ("{when}", found) == ("{when}", expected)
           }
@@ -193,6 +229,23 @@ test "every comparison of two columns finds the model's rows" {
     fields.map(field => :field(field)),
     rows(),
   )
+}
+
+test "every comparison of a time with a value finds the model's rows in other zones" {
+  set_time_limit(300s)
+  values: List<Operand> = operands().map(value => :value(value))
+  check_comparisons(
+    ["b_timestamptz", "b_timestamp"],
+    values,
+    rows()[..most_values],
+    each(zones[1..]),
+  )
+}
+
+test "every comparison of a time with a column finds the model's rows in other zones" {
+  set_time_limit(300s)
+  columns: List<Operand> = samples().store().fields.map(field => :field(field))
+  check_comparisons(["a_timestamptz", "a_timestamp"], columns, rows(), each(zones[1..]))
 }
 
 fn pick<T: Copy>(edit rng: Rng, choices: [T]) -> T { choices[rng.below(choices.size)] }
@@ -239,7 +292,7 @@ test "drawn rules find the model's rows, once the part afterward is checked" (se
       }
 
       filter = table.filter_for(rules, :allow, known)
-      found = ids_of(filter)
+      found = ids_of(filter, pick(edit rng, zones))
       expect found == ids_where(records, record => model.is_met(filter.in_store, Facts(), record))
       expect found.filter(id => filter.afterward.holds(records[id]))
         == ids_where(records, record => model.outcome(rules, known, record) == :allow)
