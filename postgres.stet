@@ -10,7 +10,7 @@ must terminate
 
 import sql { Fragment }
 
-import ./core/bulk { Bulk }
+import ./core/bulk { Bulk, max_comparisons }
 import ./core/column { Check, ColumnType, first_second, infinity, minus_infinity }
 import ./core/fold { agrees }
 import ./core/rules { default_effort }

@@ -2,8 +2,8 @@
 import ./condition { Condition }
 import ./value { Value }
 
-// A statement can have 65,535 values. Each comparison sends one at most, which leaves over 500 for
-// the rest of the user's statement.
+// A statement can have 65,535 values. Each of its comparisons sends one at most, which leaves over
+// 500 for the rest of the user's statement.
 pub const max_comparisons = 65_000
 
 // PostgreSQL's parser has room for about 4,000 levels of alternating "and" and "or", and for

@@ -65,6 +65,7 @@ pub type Check =
   | number_limit(Operator, Int)
   | text_limit(Operator, Text)
   | has_item(Value)
+  | both(Check, Check)
   | or_null(Check)
   | negated(Check)
 
@@ -121,12 +122,27 @@ fn ColumnType.one_of(self, values: [Value]) -> Check {
   claim @accepts(result)
 
   possible = values.filter(value => value is not :null and @can_hold(value))
-  match (possible.is_empty(), values.has(:null)) {
-    (true, false) => :fails_always
-    (true, true) => :is_null
-    (false, false) => :one_of(possible)
-    (false, true) => :or_null(:one_of(possible))
+  if possible.is_empty() {
+    return if values.has(:null) { :is_null } else { :fails_always }
   }
+
+  check: Check = if self == :single(:time) { one_of_times(possible) } else { :one_of(possible) }
+  if values.has(:null) { :or_null(check) } else { check }
+}
+
+// An index on a time can't look up its second, but it can find the times between two limits. A list
+// needs them too, since it's what remains of `time > 5 and time in [4, 6, 7]`.
+fn one_of_times(take times: List<Value>) -> Check {
+  var earliest = infinity, latest = minus_infinity
+  for time in times {
+    if time is :number(second) {
+      earliest = min(earliest, second)
+      latest = max(latest, second)
+    }
+  }
+
+  between = Check.both(time_limit(:at_least, earliest), time_limit(:at_most, latest))
+  if earliest == latest { between } else { :both(between, :one_of(times)) }
 }
 
 // The column is compared as it is, with its fraction of a second, so that an index can be used. So
@@ -227,6 +243,7 @@ pub spec fn Check.is_met(self, held: Value) -> Bool {
     :number_limit(operator, limit) => held is :number(_) and operator.holds(held, :number(limit))
     :text_limit(operator, limit) => held is :text(_) and operator.holds(held, :text(limit))
     :has_item(item) => held is :list(items) and items.has(item)
+    :both(first, second) => first.is_met(held) and second.is_met(held)
     :or_null(inner) => inner.is_met(held) or held is :null
     :negated(inner) => not inner.is_met(held)
   }
@@ -245,6 +262,7 @@ pub spec fn ColumnType.accepts(self, check: Check) -> Bool {
     :text_limit(operator, limit) =>
       operator.is_ordering() and self is :single(:text | :uuid) and has_no_zero(limit.bytes)
     :has_item(item) => self is :array(scalar) and scalar.admits(item)
+    :both(first, second) => @accepts(first) and @accepts(second)
     :or_null(inner) | :negated(inner) => @accepts(inner)
   }
 }

@@ -72,3 +72,13 @@ test "a limit that no time can have is moved to the next that one can" {
   expect time.check_for(:at_most, :number(infinity)) == :number_limit(:at_most, infinity)
   expect time.check_for(:equal, :number(last_second + 1)) == :fails_always
 }
+
+test "a time that's asked for is put between two limits, and so is a list" {
+  time = ColumnType.single(:time)
+  expect time.check_for(:equal, :number(5))
+    == :both(:number_limit(:at_least, 5), :number_limit(:less, 6))
+  expect time.check_for(:is_in, value(`[9, "7", 5]`)) == :both(
+    :both(:number_limit(:at_least, 5), :number_limit(:less, 10)),
+    :one_of([:number(9), :number(5)]),
+  )
+}

@@ -14,6 +14,9 @@ fn Table.sql_of(self, condition: Condition) -> SqlCondition<T> fails TooLarge {
 
   has_long_list = Bulk.of(condition).longest_list > max_short_list
   written = @condition_sql(condition)
+
+  // `==` or `in` on a time is written as two or three comparisons, and each has its own value.
+  if written.untyped.values().size > max_comparisons { fail :comparisons }
   if has_long_list { "({written} and {planned_each_time<T>()})" } else { "({written})" }
 }
 
@@ -96,6 +99,7 @@ fn Column.check_sql(self, check: Check) -> SqlCondition<T> {
       plain_comparison<T, Texts>(@as_text(), operator, "{limit}::text")
     :has_item(:null) => "to_jsonb({name}) @> '[null]'"
     :has_item(item) => @has_item(item)
+    :both(first, second) => "{@check_sql(first)} and {@check_sql(second)}"
     :or_null(inner) => "({@check_sql(inner)} or {name} is null)"
     :negated(inner) => negation(@check_sql(inner))
   }

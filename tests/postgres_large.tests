@@ -6,7 +6,7 @@ import residual/postgres { SqlFilter, Table }
 import server/db
 import server/test_db
 
-import ./database { allowing, create_english }
+import ./database { allowing, create_english, zones }
 
 const create_documents = db.step(
   "documents",
@@ -14,19 +14,24 @@ const create_documents = db.step(
     create table document (
       id bigint primary key, owner_id bigint, level smallint, pages integer,
       team text collate english, title varchar(20), key uuid,
-      shared_with bigint[], floors smallint[], tags varchar(20)[] collate english, links uuid[]);
+      shared_with bigint[], floors smallint[], tags varchar(20)[] collate english, links uuid[],
+      created_at timestamptz, expires timestamp);
     insert into document
       select n, n, 3 + n % 1000, n, 't' || n, 't' || n, lpad(n::text, 32, '0')::uuid,
-        array[n + 1], array[n % 20000], array['t' || n], array[lpad(n::text, 32, '0')::uuid]
+        array[n + 1], array[n % 20000], array['t' || n], array[lpad(n::text, 32, '0')::uuid],
+        to_timestamp(1800000000.5 + (n - 99998) * 60),
+        to_timestamp(1800000000.5 + (3 - n) * 60) at time zone 'UTC'
       from generate_series(1, 100000) n;
     update document set team = 'web', level = 2, pages = null where id = 50;
-    update document set team = 'ops', level = null where id = 60;
+    update document set team = 'ops', level = null, created_at = null where id = 60;
     create index on document (owner_id);
     create index on document (level);
     create index on document (pages);
     create index on document (team);
     create index on document (title);
     create index on document (key);
+    create index on document (created_at);
+    create index on document (expires);
     create index on document using gin (shared_with);
     create index on document using gin (floors);
     create index on document using gin (tags);
@@ -49,6 +54,8 @@ fn documents() -> Table<Documents> {
     ("team", :text("team")),
     ("title", :varchar("title")),
     ("key", :uuid("key")),
+    ("created", :timestamptz("d.created_at")),
+    ("expires", :timestamp("expires")),
     ("shared_with", :bigint_array("shared_with")),
     ("floors", :smallint_array("floors")),
     ("tags", :varchar_array("tags")),
@@ -67,7 +74,8 @@ fn whole_scans(edit tx: db.Tx) -> Int {
 // Also returns whether the whole table was scanned.
 fn find(edit tx: db.Tx, condition: Str) -> (List<Int>, Bool) {
   before = whole_scans(edit tx)
-  ids = ids_of(edit tx, documents().filter_for(allowing(condition), "allow", Facts()))
+  known: Facts = Map.of_pairs([("now", :number(1_800_000_000))])
+  ids = ids_of(edit tx, documents().filter_for(allowing(condition), "allow", known))
   (ids, whole_scans(edit tx) > before)
 }
 
@@ -110,6 +118,35 @@ test "equality, lists, limits on numbers and items of arrays are found by their 
   })
 }
 
+test "limits on times, equality and lists are found by their indexes, in any zone" {
+  set_time_limit(120s)
+  cases: List<(Text, List<Int>)> = [
+    ("expires > now", [1, 2]),
+    ("not (created < now)", [60, 99_998, 99_999, 100_000]),
+    ("created == now", [99_998]),
+    ("expires == now", [3]),
+    ("expires >= now or created > now", [1, 2, 3, 99_999, 100_000]),
+    ("not (expires <= now)", [1, 2]),
+    ("created <= 1794000180 or expires < 1794000240", [1, 100_000]),
+    ("not (created > 1794000180) or not (expires >= 1794000240)", [1, 60, 100_000]),
+    ("not (created <= 9223372036854775807) or created < -999999999999999", [60]),
+    ("created == null or expires == 9223372036854775807", [60]),
+    ("created >= now and created in [0, 1800000000, 1800000120]", [99_998, 100_000]),
+  ]
+
+  test_db.connect(connection => with db.Pool = db.new_pool(), db.Db = connection {
+    db.snapshot(tx => {
+      // Each statement is run more than five times, after which its plan may change.
+      for zone in zones + zones + zones {
+        _ = tx.all<Text>("select set_config('timezone', {zone}, true)")
+        for (condition, ids) in cases {
+          expect (condition, find(edit tx, condition)) == (condition, (ids, false))
+        }
+      }
+    })
+  })
+}
+
 fn row(id: Int) -> Facts {
   Map.of_pairs([
     ("owner", :number(id)),
@@ -148,12 +185,14 @@ test "a filter with long lists stays planned for its own values, however often i
   set_time_limit(300s)
   known: Facts = Map.of_pairs([
     ("pages_known", :list(List.filled_by(200_000, n => :number(n + 4)))),
+    ("times_known", :list(List.filled_by(200_000, n => :number(1_799_999_940 - n * 30)))),
     ("teams_known", :list(List.filled_by(200_000, n => :text("t{n + 3}")))),
   ])
 
   cases: List<(Text, List<Int>)> = [
     ("pages not in pages_known and (team in teams_known or level == 2)", [3, 50]),
     ("pages not in pages_known", [1, 2, 3, 50]),
+    ("expires not in times_known", [1, 2, 3]),
   ]
 
   test_db.connect(connection => with db.Pool = db.new_pool(), db.Db = connection {
