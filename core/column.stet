@@ -132,9 +132,19 @@ fn ColumnType.one_of(self, values: [Value]) -> Check {
 
 // An index on a time can't look up its second, but it can find the times between two limits. A list
 // needs them too, since it's what remains of `time > 5 and time in [4, 6, 7]`.
-fn one_of_times(take times: List<Value>) -> Check {
+fn one_of_times(times: [Value]) -> Check {
+  proved require every time in times { time is :number(second) and is_time(second) }
+  claim every held: Value {
+    if Scalar.time.admits(held) { result.is_met(held) == times.has(held) }
+  }
+
+  claim ColumnType.single(:time).accepts(result)
+
   var earliest = infinity, latest = minus_infinity
-  for time in times {
+  for at, time in times {
+    invariant every seen in times[..at] { seen is :number(second) and earliest <= second <= latest }
+    invariant if earliest <= latest { times.has(:number(earliest)) }
+
     if time is :number(second) {
       earliest = min(earliest, second)
       latest = max(latest, second)
@@ -149,6 +159,11 @@ fn one_of_times(take times: List<Value>) -> Check {
 // "at most this second" has to become "before the next one starts".
 fn time_limit(operator: Operator, limit: Int) -> Check {
   require operator.is_ordering()
+  claim every held: Value {
+    if Scalar.time.admits(held) { result.is_met(held) == operator.holds(held, :number(limit)) }
+  }
+
+  claim ColumnType.single(:time).accepts(result)
 
   if operator is :less | :at_least { return :number_limit(operator, next_time_from(limit)) }
   if limit == infinity { return :number_limit(operator, limit) }
