@@ -181,19 +181,65 @@ If every open field is a column, `afterward` is `true`, so the database can coun
 itself.
 
 - **A column** is `:smallint`, `:integer`, `:bigint`, `:boolean`, `:text`, `:varchar` or `:uuid`, or
-  an array of one of those, such as `:uuid_array`. Write its name as your statement would, in a
-  string literal. Any column or item may be null. Texts are in UTF-8, under any deterministic
-  collation. A uuid's value is its text, in lower case with hyphens. An array has one dimension,
-  numbered from 1.
+  an array of one of those, such as `:uuid_array`, or a [time](#times), which is `:timestamptz` or
+  `:timestamp`. Write its name as your statement would, in a string literal. Any column or item may
+  be null. Texts are in UTF-8, under any deterministic collation. A uuid's value is its text, in
+  lower case with hyphens. An array has one dimension, numbered from 1.
 - **Give each column its exact type.** `stet test` checks your statements against the schema, and
   finds a wrong name or a text that's called a number. It doesn't find a `bigint` that's called a
   `:smallint`, whose larger values would then equal nothing in your rules.
 - **`filter.sql` is a `sql.Fragment`,** which brings its own brackets and values. It means what
   [Conditions](#conditions) describes, even for a value that the column could never hold. For a row
   that fails, it may be null and not false. So to negate it, write `{filter.sql} is not true`.
-- **An ordinary index** serves `==` with a value and `in` with a list, on numbers, texts and uuids,
-  and a number's ordering against a number, negated or not. A GIN index serves `contains` with a
-  value other than null.
+- **An ordinary index** serves `==` with a value and `in` with a list, on numbers, times, texts and
+  uuids, and the ordering of a number or a time against a number, negated or not. For a list of
+  times, it reads all that lie between the earliest and the latest. A GIN index serves `contains`
+  with a value other than null.
+
+### Times
+
+`:timestamptz` is a `timestamp with time zone`, and `:timestamp` is a `timestamp without time zone`
+that holds the time in UTC. The value of either is a number, its Unix time: the seconds since
+1970-01-01 00:00:00 UTC, rounded down. It's compared as any other number is, and never as a text.
+The time zone of the database or the connection makes no difference.
+
+```stet
+type Shares {}
+
+data Share is sql.Row { id: Int, expires: Moment? }
+
+// `seconds` rounds down, as the filter does.
+fn time_fact(time: Moment?) -> residual.Value {
+  if time is some(moment) { :number(moment.seconds()) } else { :null }
+}
+
+// `is_renewed` is no column, so the part afterward needs each row's `expires` too.
+fn live_shares(now: Moment, renewed: Set<Int>) -> List<Share> {
+  shares = Table<Shares>.new([
+    ("starts", :timestamptz("s.starts_at")),
+    ("expires", :timestamp("expires")),
+  ])
+
+  when = parse("starts <= now and (expires > now or is_renewed == true)")
+  rules = RuleSet { rules: [Rule { when, outcome: true }], otherwise: false }
+  filter = shares.filter_for(rules, true, Map.of_pairs([("now", time_fact(now))]))
+  rows = db.all<Share>("select id, expires from share s where {filter.sql} order by id")
+
+  rows.filter(row => filter.afterward.holds(Map.of_pairs([
+    ("expires", time_fact(row.expires)),
+    ("is_renewed", :flag(renewed.has(row.id))),
+  ])))
+}
+```
+
+A column's `infinity` is the greatest number, and `-infinity` is the least. Reading a `Moment` fails
+for those, and for a time after about the year 20,000. If your column may have one, select its value
+as an `Int?`:
+
+```sql
+case expires when 'infinity' then 9223372036854775807 when '-infinity' then -9223372036854775808
+else date_part('epoch', date_trunc('second', expires))::bigint end
+```
 
 ### Limits
 
@@ -201,7 +247,8 @@ itself.
 comparisons several times. A filter from 1,000 rules of four comparisons each had about 9,000.
 
 - **65,000 comparisons.** One with a list counts once, however long that is. This leaves room for
-  500 values in the rest of your statement.
+  500 values in the rest of your statement. A time needs two bounds, so its `==` with a number may
+  count twice, and its `in` with a list three times.
 - **250 MB of values,** where each value or item counts as it's printed, plus 16 bytes, and a quote
   or a backslash counts twice. That's about ten million ids.
 - **2,000 levels of nesting,** where a group of 2 parts is one level, one of up to 4 is two, one of
@@ -240,7 +287,8 @@ These hold for all rules, facts and stores.
   above holds of them. If every open field is a column, nothing is left afterward.
 - Before a comparison of a column with a value is written as SQL, it's restated with only values
   that PostgreSQL accepts for the column's type. That changes the answer for nothing that the column
-  can hold. The SQL that's then written is only tested.
+  can hold, where a time is taken as its number. The SQL that's then written is only tested, and so
+  is turning a number into a time or back.
 
 ### Where the proofs stop
 
@@ -266,13 +314,14 @@ On a real PostgreSQL 15, which `stet test` starts:
 
 - That it returns a row just if `in_store` is true of it, and rejects no value. Every operator is
   tried, negated and not, between every two types of column, and between each type and dozens of
-  awkward values. So are drawn rule sets. Values stay out of the SQL text because it's only made
-  from string literals, which Stet's compiler enforces.
+  awkward values. So are drawn rule sets. Times are tried in three zones, with fractions of a
+  second and at both ends of PostgreSQL's range. Values stay out of the SQL text because it's only
+  made from string literals, which Stet's compiler enforces.
 - That indexes are used on a table of 100,000 rows, and that lists of 200,000 items and a filter
   from 1,000 rules run on it, the last with `jit` off.
 - That a condition at the limit on comparisons or on nesting runs, and one beyond it is refused. The
   limit on megabytes was only run by hand.
-- The example above, in a program of its own (test/postgres_user.sh).
+- The examples above, in a program of their own (test/postgres_user.sh).
 
 With no database:
 

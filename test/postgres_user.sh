@@ -1,5 +1,5 @@
 #!/bin/sh
-# Builds the README's example for PostgreSQL as a program of its own, and runs it on a real database.
+# Builds the README's examples for PostgreSQL as a program, and runs it on a real database.
 # There `stet test` also tries each of the package's SQL literals against the program's schema, which
 # it doesn't do in this project.
 set -eu
@@ -16,8 +16,17 @@ stet add sql
 sed -i 's|^package local/residual .*|&\n  may use Sql|' package.stet
 grep -q 'nobody may use db.unchecked' package.stet
 
-awk '/^## PostgreSQL/ { section = 1 } section && /^```$/ { exit } code; section && /^```stet/ { code = 1 }' \
-  "$package/README.md" > src/main.stet
+code_in() {
+  awk -v fence="\`\`\`$1" \
+    '/^## / { section = /PostgreSQL/ } /^```$/ { code = 0 } code; section && $0 == fence { code = 1 }' \
+    "$package/README.md"
+}
+
+code_in stet > src/main.stet
+
+# The README doesn't show the table that its example of times reads.
+sed -i 's|create table document (|create table share (id bigint primary key, starts_at timestamptz, expires timestamp);\n        &|' \
+  src/main.stet
 
 cat > src/main.tests <<'END'
 import fake_net
@@ -46,6 +55,35 @@ test "the example finds a user's own, team's and shared documents, apart from on
     expect readable_titles(user, 1, Set()) == ["Held", "Team", "Shared"]
   })
 }
+
+test "the example finds the shares that have started, and are renewed or haven't expired" {
+  test_db.connect(connection => with db.Pool = db.new_pool(), Db = connection {
+    _ = db.execute("""
+      insert into share values
+        (1, '2027-01-15 08:00:00.9+00', '2027-01-15 08:00:01'),
+        (2, '2027-01-15 08:00:01+00', '2028-01-01'),
+        (3, '2027-01-01 00:00:00+00', '2027-01-15 08:00:00.9'),
+        (4, '2027-01-01 00:00:00+00', null), (5, '2027-01-01 00:00:00+00', null)
+      """)
+    live = live_shares(Moment.from_seconds(1_800_000_000), Set.of([2, 5]))
+    expect live.map(share => share.id) == [1, 5]
+  })
+}
+END
+
+cat >> src/main.tests <<END
+
+test "the README's SQL gives the value of any time" {
+  test_db.connect(connection => with db.Pool = db.new_pool(), Db = connection {
+    _ = db.execute("""
+      insert into share (id, expires) values
+        (1, '-infinity'), (2, '1969-12-31 23:59:59.75'), (3, '294276-12-31 23:59:59.999999'),
+        (4, 'infinity'), (5, null)
+      """)
+    values = db.all<Int?>("select $(code_in sql | tr '\n' ' ') from share order by id")
+    expect values == [Int.min_value(), -1, 9_224_318_015_999, Int.max_value(), none]
+  })
+}
 END
 
 stet test
@@ -69,7 +107,8 @@ Library is db.Schema {
         create table sample (
           id bigint primary key,
           a smallint, b integer, c bigint, d boolean, e text, f varchar(9), g uuid,
-          h smallint[], i integer[], j bigint[], k boolean[], l text[], m varchar(9)[], n uuid[]);
+          h smallint[], i integer[], j bigint[], k boolean[], l text[], m varchar(9)[], n uuid[],
+          o timestamptz, p timestamp);
         insert into switch values (true), (null);
         insert into sample (id, a, b, c, e) values (1, 4, 4, 4, 'x'), (2, 5, 5, 5, 'x');
         analyze
@@ -90,7 +129,7 @@ fn counts(switch_rules: RuleSet<Bool>, sample_rules: RuleSet<Bool>) -> List<Int>
     ("e", :text("e")), ("f", :varchar("f")), ("g", :uuid("g")),
     ("h", :smallint_array("h")), ("i", :integer_array("i")), ("j", :bigint_array("j")),
     ("k", :boolean_array("k")), ("l", :text_array("l")), ("m", :varchar_array("m")),
-    ("n", :uuid_array("n")),
+    ("n", :uuid_array("n")), ("o", :timestamptz("o")), ("p", :timestamp("sample.p")),
   ]).filter_for(sample_rules, true, Facts())
 
   db.all<Int>("select count(*) from switch where {switches.sql}")
@@ -116,6 +155,7 @@ test "every form of SQL, and a filter from 1,000 rules, can go beside a table's 
   ids = List.filled_by(200, n => "{n + 5}").join(", ")
   forms = `c in [` + ids + `] or e < "a" or e == g or a < b or a == e or a in h or h == [1]`
     + ` or h contains null or l contains "x" or d == true or not (b < 5)`
+    + ` or o > 5 or p == 5 or p in [1, 2] or o < p or o >= c or p in j or o == e`
   many = List.filled_by(1_000, n => "a == {n} and b <= c and (e != \"t{n}\" or j contains {n})")
   test_db.connect(connection => with db.Pool = db.new_pool(), Db = connection {
     expect counts(alternating(["on != true"]), alternating([forms])) == [1, 1]
