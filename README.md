@@ -186,8 +186,8 @@ itself.
   be null. Texts are in UTF-8, under any deterministic collation. A uuid's value is its text, in
   lower case with hyphens. An array has one dimension, numbered from 1.
 - **Give each column its exact type.** `stet test` checks your statements against the schema, and
-  finds a wrong name or a text that's called a number. It doesn't find a `bigint` that's called a
-  `:smallint`, whose larger values would then equal nothing in your rules.
+  finds a wrong name or a text that's called a number or a time. It doesn't find a `bigint` that's
+  called a `:smallint`, whose larger values would then equal nothing in your rules.
 - **`filter.sql` is a `sql.Fragment`,** which brings its own brackets and values. It means what
   [Conditions](#conditions) describes, even for a value that the column could never hold. For a row
   that fails, it may be null and not false. So to negate it, write `{filter.sql} is not true`.

@@ -118,7 +118,10 @@ fn Column.is_one_of(self, values: [Value]) -> SqlCondition<T> {
     :boolean(name) => "{name} = any({sent}::boolean[])"
     :text(name) | :varchar(name) => "{name} = any({sent}::text[])"
     :uuid(name) => "{name} = any({sent}::uuid[])"
-    :timestamptz(name) | :timestamp(name) => "{unix_time(name)} = any({sent}::bigint[])"
+    // The first part excludes nothing more. It gives `stet test` a place where only a time fits, so
+    // that it finds a text that's called a time, which a limit would just compare as a text.
+    :timestamptz(name) | :timestamp(name) =>
+      "isfinite({name}) is not null and {unix_time(name)} = any({sent}::bigint[])"
     // An array can't hold lists of different sizes, so they go as JSON.
     else => "to_jsonb({@any_name()}) = any({sent}::jsonb[])"
   }

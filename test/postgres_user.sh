@@ -167,6 +167,9 @@ END
 stet test
 
 # A column of the wrong kind is found before the program runs.
-sed -i 's|("e", :text("e"))|("e", :bigint("e"))|' src/main.stet
-if stet check --sql > refusal 2>&1; then exit 1; fi
-grep -q "doesn't match the schema" refusal
+cp src/main.stet right
+for wrong in bigint timestamp; do
+  sed "s|:text(\"e\")|:$wrong(\"sample.e\")|" right > src/main.stet
+  if stet check --sql > refusal 2>&1; then exit 1; fi
+  grep -q "doesn't match the schema" refusal
+done
