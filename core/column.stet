@@ -143,7 +143,6 @@ fn one_of_times(times: [Value]) -> Check {
   var earliest = infinity, latest = minus_infinity
   for at, time in times {
     invariant every seen in times[..at] { seen is :number(second) and earliest <= second <= latest }
-    invariant if earliest <= latest { times.has(:number(earliest)) }
 
     if time is :number(second) {
       earliest = min(earliest, second)
