@@ -263,13 +263,14 @@ example. PostgreSQL otherwise compiles the whole condition first. On 100,000 row
 
 ## What's proved
 
-These hold for all rules, facts and stores.
+These hold for all rules, facts and stores. They're about `Condition` values, such as `in_store`.
+Reading one from text or JSON is only tested, and so is which rows `filter.sql` finds.
 
 - Every call in the tables above ends, and so does printing a condition. None panics, unless it runs
   out of stack or memory.
 - A comparison means what's described above, for any two values.
-- Given the rest of a record, the remaining rules give the outcome that the originals give the
-  whole, or one that's `==` to it. There are never more of them than you gave.
+- However the other facts are filled in, the remaining rules give the same outcome as the originals,
+  or one that's `==` to it. There are never more rules than you gave.
 - The remaining rules, the condition and both parts of a filter mention no field that was supplied,
   and none that the originals didn't. They all have the form that's described above.
 - The store's part never excludes a record that should qualify.
@@ -277,18 +278,19 @@ These hold for all rules, facts and stores.
   single condition.
 - The store's part uses only what the `Store` says it can do. If that covers all that
   `condition_for` returns, nothing is left to check afterward.
-- The store does all that it can, both of that condition and of your rules joined into one with just
-  the facts filled in. It returns a record just if both are true with each piece that it can't run
-  taken as true. Of the parts that `and` joins in `afterward`, the store could have run none.
+- The store gets all that it can run of two conditions: the one from `condition_for`, and your rules
+  joined into one, with the facts filled in and nothing tightened. A record passes the store's part
+  just if it meets both, when each piece that the store can't run is taken as true.
+- If `afterward` is parts joined by `and`, the store couldn't have run any one of them whole.
 - `decide` and `holds` fail just if the record lacks a field that's mentioned, and `fields` lists
   just those fields.
 - A table's description is refused just if it gives a field twice.
-- When a table gives a filter, `in_store` and `afterward` are those for its `store()`, so all of the
-  above holds of them. If every open field is a column, nothing is left afterward.
-- Before a comparison of a column with a value is written as SQL, it's restated with only values
-  that PostgreSQL accepts for the column's type. That changes the answer for nothing that the column
-  can hold, where a time is taken as its number. The SQL that's then written is only tested, and so
-  is turning a number into a time or back.
+- All of the above holds of a table's `in_store` and `afterward`. If every open field is a column,
+  nothing is left afterward. That `TooLarge` only comes beyond the [limits](#limits) is only tested.
+- A comparison with a value that doesn't fit its column, such as a `:smallint` with 40000, is
+  replaced by one that PostgreSQL accepts, and that has the same answer for every value of the
+  column. This takes a time as its number. Turning a number into a time or back is only tested, and
+  so is comparing two columns in SQL.
 
 ### Where the proofs stop
 
