@@ -1,12 +1,7 @@
 # Notes
 
 ## Open questions about the spec
-- **Which number is a time column's `infinity`?** It has no Unix time, but tables use it for "never
-  expires". Here it's the greatest number, 9223372036854775807, and `-infinity` is the least. So
-  `expires > now` holds of it, as it does in SQL.
-- **May `==` on a time column count twice toward the limit of 65,000 comparisons?** Here it does,
-  and `in` counts three times. An index needs a lower and an upper bound, each is a value of its
-  own, and PostgreSQL rejects a statement with more than 65,535 values.
+None.
 
 ## Rules that must always hold
 1. The remaining rules give the same outcome as my originals, however the other facts are filled in.
@@ -26,6 +21,8 @@
 12. A program that makes no SQL needs no database and no permission.
 13. A time column's value is its Unix time in seconds, rounded down, in every comparison.
 14. The rows are the same whatever time zone the database or the connection is set to.
+15. A time column's `infinity` is the greatest number, 9223372036854775807, and `-infinity` is the
+    least. So `expires > now` holds of `infinity`, as it does in SQL.
 
 ## Other rules that a user would notice
 - A fact is null, true or false, a whole number of 64 bits, a text, or a list of those. There are no
@@ -62,3 +59,5 @@
 - Two fields may be given the same column.
 - A filter with a list of more than 100 items is planned again at each run. Its SQL ends with an
   extra condition for that, which is always true.
+- Toward the limit of 65,000 comparisons, a time's `==` may count twice and its `in` three times,
+  since an index needs a lower and an upper bound.
