@@ -166,10 +166,10 @@ END
 
 stet test
 
-# A column of the wrong kind is found before the program runs.
-cp src/main.stet right
-for wrong in bigint timestamp; do
-  sed "s|:text(\"e\")|:$wrong(\"sample.e\")|" right > src/main.stet
-  if stet check --sql > refusal 2>&1; then exit 1; fi
+# A column of the wrong type is found before the program runs, even if it's nearly right.
+sed 's|p timestamp)|p timestamp, q date)|' src/main.stet > right
+for wrong in bigint:e timestamp:e integer:c smallint:c timestamptz:q timestamp:q; do
+  sed "s|:text(\"e\")|:${wrong%:*}(\"sample.${wrong#*:}\")|" right > src/main.stet
+  if stet check --sql > refusal 2>&1; then echo "$wrong was accepted"; exit 1; fi
   grep -q "doesn't match the schema" refusal
 done
