@@ -17,6 +17,10 @@ const create_samples = db.step(
   "samples",
   """
     create collation swedish (provider = icu, locale = 'sv');
+    create domain own_bigint as bigint;
+    create domain own_text as varchar(40);
+    create domain own_time as timestamptz;
+    create domain own_integers as integer[];
     create table sample (
       a_smallint smallint, a_integer integer, a_bigint bigint,
       a_boolean boolean, a_uuid uuid, a_timestamptz timestamptz, a_timestamp timestamp,
@@ -195,8 +199,13 @@ fn ids_where(records: [Facts], is_wanted: fn(Facts) -> Bool) -> List<Int> {
 }
 
 // Tries every operator, negated and not, between each of the fields and each of the operands.
-fn check_comparisons(fields: [Text], others: [Operand], records: [Facts], zone: Text = "UTC") {
-  table = samples()
+fn check_comparisons(
+  fields: [Text],
+  others: [Operand],
+  records: [Facts],
+  zone: Text = "UTC",
+  table: Table<Samples> = samples(),
+) {
   test_db.connect(connection => with db.Pool = db.new_pool(), db.Db = connection {
     add_rows(records)
     for field in fields {
@@ -246,6 +255,29 @@ test "every comparison of a time with a column finds the model's rows in other z
   set_time_limit(300s)
   columns: List<Operand> = samples().store().fields.map(field => :field(field))
   check_comparisons(["a_timestamptz", "a_timestamp"], columns, rows(), each(zones[1..]))
+}
+
+// test/column_types.sh shows that the check against the schema accepts no other mistakes.
+test "a description that's not exact, but is accepted, finds the model's rows" {
+  set_time_limit(300s)
+  loose = Table<Samples>.new([
+    ("a_smallint", :integer("a_smallint")),
+    ("b_smallint", :bigint("b_smallint")),
+    ("b_integer", :bigint("b_integer")),
+    ("b_bigint", :bigint("b_bigint::own_bigint")),
+    ("a_text", :text("a_text::own_text")),
+    ("b_text", :varchar("b_text")),
+    ("b_varchar", :text("b_varchar")),
+    ("a_timestamptz", :timestamp("a_timestamptz::own_time")),
+    ("b_timestamptz", :timestamp("b_timestamptz")),
+    ("b_timestamp", :timestamptz("b_timestamp")),
+    ("b_integer_array", :integer_array("b_integer_array::own_integers")),
+  ])
+
+  fields = loose.store().fields
+  columns: List<Operand> = fields.map(field => :field(field))
+  values: List<Operand> = operands().map(value => :value(value))
+  check_comparisons(fields, columns + values, rows(), "Asia/Tokyo", loose)
 }
 
 fn pick<T: Copy>(edit rng: Rng, choices: [T]) -> T { choices[rng.below(choices.size)] }

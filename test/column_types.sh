@@ -1,0 +1,93 @@
+#!/bin/sh
+# Describes a column of each of PostgreSQL's usual types in every way that the package allows, and
+# has `stet check --sql` judge them all. It may only accept a description under which every value of
+# the column is compared rightly, as tests/postgres_model.tests shows of those that are listed here.
+set -eu
+
+package=$PWD
+folder=$(mktemp -d)
+trap 'rm -rf "$folder"' EXIT
+
+stet new "$folder/app" tool empty
+cd "$folder/app"
+rm -f src/main.tests
+stet add "$package" local/residual
+stet add sql
+sed -i 's|^package local/residual .*|&\n  may use Sql|' package.stet
+
+# Each description, and then the types that it fits. `own_bigint` is a domain over bigint.
+cat > fits <<'END'
+smallint smallint
+integer smallint integer
+bigint smallint integer bigint own_bigint
+boolean boolean
+text text varchar(9) own_text
+varchar text varchar(9) own_text
+uuid uuid
+timestamptz timestamptz timestamp timestamp(0) own_time
+timestamp timestamptz timestamp timestamp(0) own_time
+smallint_array smallint[]
+integer_array integer[] own_integers
+bigint_array bigint[]
+boolean_array boolean[]
+text_array text[]
+varchar_array varchar(9)[]
+uuid_array uuid[]
+END
+
+others='numeric real float8 oid money bit(1) char(9) name citext mood bytea jsonb inet date time
+  interval numeric[] char(9)[] citext[] timestamp[]'
+set -f
+types=$( (cut -d' ' -f2- fits; echo $others) | tr ' ' '\n' | sort -u)
+
+# Each statement has a line of its own, which is how the check reports it.
+{
+  cat <<'END'
+import local/residual { Facts, RuleSet }
+import local/residual/postgres { Table }
+import server/db { Db }
+
+type Library {}
+
+Library is db.Schema {
+  steps = [
+    db.step(
+      "create_tables",
+      """
+        create extension citext;
+        create type mood as enum ('calm');
+        create domain own_bigint as bigint;
+        create domain own_text as varchar(9);
+        create domain own_time as timestamptz;
+        create domain own_integers as integer[];
+END
+  n=0
+  for type in $types; do echo "        create table t$((n += 1)) (c $type);"; done
+  printf '        """,\n    ),\n  ]\n}\n\n'
+
+  for at in $(seq "$(wc -l < fits)"); do echo "type Described$at {}"; done
+  cat <<'END'
+
+fn main() {
+  rules = RuleSet { rules: [], otherwise: true }
+  var database = db.open_from_settings(db.all_serializable())
+  database.migrate<Library>()
+  with Db = database {
+END
+  at=0
+  while read -r described _; do
+    table="Table<Described$((at += 1))>.new([(\"c\", :$described(\"c\"))])"
+    echo "    as_$described = $table.filter_for(rules, true, Facts())"
+    n=0
+    for type in $types; do
+      echo "    _ = db.all<Int>(\"select 1 from t$((n += 1)) where {as_$described.sql}\")  // $described $type"
+    done
+  done < fits
+  printf '  }\n}\n'
+} > src/main.stet
+
+stet check --sql -v > report 2>&1 || true
+sed -n "s|^src/main.stet:\([0-9]*\):.* doesn't match the schema.*|\1d|p" report > refused
+sed -f refused src/main.stet | sed -n 's|.*  // ||p' | sort > accepted
+awk '{ for (at = 2; at <= NF; at++) print $1, $at }' fits | sort > expected
+diff expected accepted || { tail -3 report; exit 1; }
