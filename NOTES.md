@@ -23,6 +23,8 @@ None.
 14. The rows are the same whatever time zone the database or the connection is set to.
 15. A time column's `infinity` is the greatest number, 9223372036854775807, and `-infinity` is the
     least. So `expires > now` holds of `infinity`, as it does in SQL.
+16. If my statements pass the check against the schema, I get just the rows that my rules give the
+    outcome, apart from the limits that the README names.
 
 ## Other rules that a user would notice
 - A fact is null, true or false, a whole number of 64 bits, a text, or a list of those. There are no

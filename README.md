@@ -183,11 +183,13 @@ itself.
 - **A column** is `:smallint`, `:integer`, `:bigint`, `:boolean`, `:text`, `:varchar` or `:uuid`, or
   an array of one of those, such as `:uuid_array`, or a [time](#times), which is `:timestamptz` or
   `:timestamp`. Write its name as your statement would, in a string literal. Any column or item may
-  be null. Texts are in UTF-8, under any deterministic collation. A uuid's value is its text, in
-  lower case with hyphens. An array has one dimension, numbered from 1.
-- **Give each column its exact type.** `stet test` checks your statements against the schema, and
-  finds a wrong name or a text that's called a number or a time. It doesn't find a `bigint` that's
-  called a `:smallint`, whose larger values would then equal nothing in your rules.
+  be null. A uuid's value is its text, in lower case with hyphens.
+- **Give each column its exact type, and run `stet test` or `stet check --sql`.** Those check your
+  statements against the schema, and refuse a wrong name or a type that would give wrong rows, such
+  as a `bigint` or a `numeric` that's called an `:integer`, a `date` that's called a time, or a
+  `char(n)` or a `citext` that's called a `:text`. They accept a domain as its base type, a narrower
+  integer as a wider one, text and varchar as each other, and either time as the other, since those
+  give the right rows. For what they can't find, see [Limits](#limits).
 - **`filter.sql` is a `sql.Fragment`,** which brings its own brackets and values. It means what
   [Conditions](#conditions) describes, even for a value that the column could never hold. For a row
   that fails, it may be null and not false. So to negate it, write `{filter.sql} is not true`.
@@ -242,6 +244,13 @@ else date_part('epoch', date_trunc('second', expires))::bigint end
 ```
 
 ### Limits
+
+**The check against the schema can't find these mistakes,** and each can give wrong rows:
+
+- Texts that aren't in UTF-8, or whose collation isn't deterministic.
+- An array that has more than one dimension, or isn't numbered from 1.
+- A `timestamp without time zone` that holds the time in another zone than UTC.
+- A database that differs from the schema that was checked. Types aren't checked again at run time.
 
 `TooLarge` says which of these `in_store` has passed. With many rules, it can repeat a rule's
 comparisons several times. A filter from 1,000 rules of four comparisons each had about 9,000.
@@ -319,6 +328,8 @@ On a real PostgreSQL 15, which `stet test` starts:
   awkward values. So are drawn rule sets. Times are tried in three zones, with fractions of a
   second and at both ends of PostgreSQL's range. Values stay out of the SQL text because it's only
   made from string literals, which Stet's compiler enforces.
+- That the check against the schema accepts just the descriptions that are named above, among all
+  of them on about 40 types of column (test/column_types.sh), and that those give the right rows.
 - That indexes are used on a table of 100,000 rows, and that lists of 200,000 items and a filter
   from 1,000 rules run on it, the last with `jit` off.
 - That a condition at the limit on comparisons or on nesting runs, and one beyond it is refused. The

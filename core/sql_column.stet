@@ -3,9 +3,9 @@ part of postgres
 
 // A column's type, with its name as SQL, as in `:bigint("d.owner_id")`. T stands for its table.
 pub type Column<T> =
-  | smallint(Fragment<Name<T, Numbers>>)
-  | integer(Fragment<Name<T, Numbers>>)
-  | bigint(Fragment<Name<T, Numbers>>)
+  | smallint(Fragment<Name<T, Smallints>>)
+  | integer(Fragment<Name<T, Integers>>)
+  | bigint(Fragment<Name<T, Bigints>>)
   | boolean(Fragment<Name<T, Booleans>>)
   | text(Fragment<Name<T, Texts>>)
   | varchar(Fragment<Name<T, Texts>>)
@@ -20,12 +20,19 @@ pub type Column<T> =
   | varchar_array(Fragment<Name<T, VarcharArrays>>)
   | uuid_array(Fragment<Name<T, UuidArrays>>)
 
-// A user's `stet test` tries every fragment of a type in every place that takes that type. So two
-// columns share a type of name only if they're in one table, and the same SQL is valid for both.
+// A user's `stet test` may try a fragment in any place that takes its type. So two columns share a
+// type of name only if they're in one table, and the same SQL is valid for both.
+//
+// But it may try a name in just one of the conditions that take it directly. So each of those has
+// to reject a column of the wrong type, and SQL that doesn't takes the name as a `Side` or as
+// `Anything`.
 pub type Name<T, Kind> {}
 
 type Anything {}
-pub type Numbers {}
+type Numbers {}
+pub type Smallints {}
+pub type Integers {}
+pub type Bigints {}
 pub type Booleans {}
 pub type Texts {}
 pub type Uuids {}
@@ -59,7 +66,9 @@ fn Column.column_type(self) -> ColumnType {
 // The name, for SQL that's valid whatever the column's type.
 fn Column.any_name(self) -> Fragment<Name<T, Anything>> {
   match self {
-    :smallint(name) | :integer(name) | :bigint(name) => "{name}"
+    :smallint(name) => "{name}"
+    :integer(name) => "{name}"
+    :bigint(name) => "{name}"
     :boolean(name) => "{name}"
     :text(name) | :varchar(name) => "{name}"
     :uuid(name) => "{name}"
@@ -71,5 +80,25 @@ fn Column.any_name(self) -> Fragment<Name<T, Anything>> {
     :text_array(name) => "{name}"
     :varchar_array(name) => "{name}"
     :uuid_array(name) => "{name}"
+  }
+}
+
+// A condition that's never sent. A user's `stet test` still tries it in each of their statements,
+// and PostgreSQL rejects it if the column would be compared wrongly under this description.
+//
+// PostgreSQL compares single values of many similar types, but two arrays only if they have the
+// same type. An array's items take the widest of their types, so a narrower column is accepted.
+fn Column.type_test(self) -> SqlCondition<T> {
+  match self {
+    :smallint(name) => "array_append(array[0::smallint], {name}) = array[0::smallint]"
+    :integer(name) => "array_append(array[0::integer], {name}) = array[0::integer]"
+    :bigint(name) => "array_append(array[0::bigint], {name}) = array[0::bigint]"
+    // `nullif` has the type that the column is compared as. That's text for a varchar, but not for
+    // a char(n) or a citext, whose `=` ignores padding or case.
+    :text(name) | :varchar(name) => "array_append(null, nullif({name}, '')) = array[''::text]"
+    // A date passes the first part, but the difference of two is a number.
+    :timestamptz(name) | :timestamp(name) =>
+      "array_append(array[now()], {name}) = array[now()] and {name} - {name} = now() - now()"
+    else => "true"  // The conditions that take these names fit no other type.
   }
 }

@@ -12,6 +12,9 @@ const max_short_list = 100
 fn Table.sql_of(self, condition: Condition) -> SqlCondition<T> fails TooLarge {
   proved require condition.is_normal(), @store().understands(condition)
 
+  // This only has to be reached, for a user's `stet test` to find its SQL.
+  for _, column in @columns { _ = column.type_test() }
+
   has_long_list = Bulk.of(condition).longest_list > max_short_list
   written = @condition_sql(condition)
 
@@ -112,16 +115,15 @@ fn Column.is_one_of(self, values: [Value]) -> SqlCondition<T> {
   sent = values.map(as_sent)
   if @column_type() is :single(_) and sent is [only] { return "{@as_value()} = {only}" }
   match self {
-    :smallint(name) => "{name} = any({sent}::smallint[])"
-    :integer(name) => "{name} = any({sent}::integer[])"
-    :bigint(name) => "{name} = any({sent}::bigint[])"
+    :smallint(_) => "{@as_number()} = any({sent}::smallint[])"
+    :integer(_) => "{@as_number()} = any({sent}::integer[])"
+    :bigint(_) | :timestamptz(_) | :timestamp(_) => "{@as_number()} = any({sent}::bigint[])"
     :boolean(name) => "{name} = any({sent}::boolean[])"
-    :text(name) | :varchar(name) => "{name} = any({sent}::text[])"
+    :text(name) | :varchar(name) => {
+      text: Fragment<Side<T, CollatedTexts>> = "{name}"
+      "{text} = any({sent}::text[])"
+    }
     :uuid(name) => "{name} = any({sent}::uuid[])"
-    // The first part excludes nothing more. It gives `stet test` a place where only a time fits, so
-    // that it finds a text that's called a time, which a limit would just compare as a text.
-    :timestamptz(name) | :timestamp(name) =>
-      "isfinite({name}) is not null and {unix_time(name)} = any({sent}::bigint[])"
     // An array can't hold lists of different sizes, so they go as JSON.
     else => "to_jsonb({@any_name()}) = any({sent}::jsonb[])"
   }
@@ -178,10 +180,13 @@ fn Column.as_value(self) -> Fragment<Name<T, Anything>> {
 
 // One side of a comparison of two numbers, two texts or two times.
 type Side<T, Kind> {}
+type CollatedTexts {}
 
 fn Column.as_number(self) -> Fragment<Side<T, Numbers>> {
   match self {
-    :smallint(name) | :integer(name) | :bigint(name) => "{name}"
+    :smallint(name) => "{name}"
+    :integer(name) => "{name}"
+    :bigint(name) => "{name}"
     :timestamptz(name) | :timestamp(name) => unix_time(name)
     else => panic("its type was tested")
   }

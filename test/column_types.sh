@@ -2,6 +2,9 @@
 # Describes a column of each of PostgreSQL's usual types in every way that the package allows, and
 # has `stet check --sql` judge them all. It may only accept a description under which every value of
 # the column is compared rightly, as tests/postgres_model.tests shows of those that are listed here.
+#
+# The check tries one name of each kind everywhere, and each other name in just one place. So the
+# column is described among others of its kind that are right.
 set -eu
 
 package=$PWD
@@ -15,17 +18,18 @@ stet add "$package" local/residual
 stet add sql
 sed -i 's|^package local/residual .*|&\n  may use Sql|' package.stet
 
-# Each description, and then the types that it fits. `own_bigint` is a domain over bigint.
+# Each description, and then the types that it fits, the exact one first.
+# Those that begin with `own` are domains.
 cat > fits <<'END'
 smallint smallint
-integer smallint integer
-bigint smallint integer bigint own_bigint
+integer integer smallint
+bigint bigint integer smallint own_bigint
 boolean boolean
 text text varchar(9) own_text
-varchar text varchar(9) own_text
+varchar varchar(9) text own_text
 uuid uuid
 timestamptz timestamptz timestamp timestamp(0) own_time
-timestamp timestamptz timestamp timestamp(0) own_time
+timestamp timestamp timestamptz timestamp(0) own_time
 smallint_array smallint[]
 integer_array integer[] own_integers
 bigint_array bigint[]
@@ -63,6 +67,9 @@ Library is db.Schema {
 END
   n=0
   for type in $types; do echo "        create table t$((n += 1)) (c $type);"; done
+  while read -r described type _; do
+    echo "        create table exact_$described (a $type, b $type, c $type, y $type, z $type);"
+  done < fits
   printf '        """,\n    ),\n  ]\n}\n\n'
 
   for at in $(seq "$(wc -l < fits)"); do echo "type Described$at {}"; done
@@ -76,11 +83,14 @@ fn main() {
 END
   at=0
   while read -r described _; do
-    table="Table<Described$((at += 1))>.new([(\"c\", :$described(\"c\"))])"
+    fields=
+    for name in a b exact.c t.c y z; do fields="$fields(\"$name\", :$described(\"$name\")), "; done
+    table="Table<Described$((at += 1))>.new([$fields])"
     echo "    as_$described = $table.filter_for(rules, true, Facts())"
     n=0
     for type in $types; do
-      echo "    _ = db.all<Int>(\"select 1 from t$((n += 1)) where {as_$described.sql}\")  // $described $type"
+      query="select 1 from t$((n += 1)) t, exact_$described exact where {as_$described.sql}"
+      echo "    _ = db.all<Int>(\"$query\")  // $described $type"
     done
   done < fits
   printf '  }\n}\n'
