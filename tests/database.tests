@@ -12,3 +12,8 @@ pub const zones: List<Text> = ["UTC", "America/New_York", "Asia/Tokyo"]
 pub fn allowing(condition: Str) -> RuleSet<Text> {
   RuleSet { rules: [Rule { when: parse(condition), outcome: "allow" }], otherwise: "deny" }
 }
+
+// How often this transaction has read all of the table `document`.
+pub fn whole_scans(edit tx: db.Tx) -> Int {
+  tx.all<Int>("select pg_stat_get_xact_numscans('document'::regclass)")[0]
+}

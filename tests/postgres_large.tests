@@ -6,7 +6,7 @@ import residual/postgres { SqlFilter, Table }
 import server/db
 import server/test_db
 
-import ./database { allowing, create_english, zones }
+import ./database { allowing, create_english, whole_scans, zones }
 
 const create_documents = db.step(
   "documents",
@@ -65,10 +65,6 @@ fn documents() -> Table<Documents> {
 
 fn ids_of(edit tx: db.Tx, filter: SqlFilter<Documents>) -> List<Int> {
   tx.all<Int>("select id from document d where {filter.sql}").sorted()
-}
-
-fn whole_scans(edit tx: db.Tx) -> Int {
-  tx.all<Int>("select pg_stat_get_xact_numscans('document'::regclass)")[0]
 }
 
 // Also returns whether the whole table was scanned.

@@ -1,0 +1,52 @@
+// Filters that are run in a database with the extension `intarray`, which has an `@>` of its own.
+import fake_net
+import net { Net }
+import residual { Facts }
+import residual/postgres { Table }
+import server/db
+import server/test_db
+
+import ./database { allowing, whole_scans }
+
+const create_samples = db.step(
+  "samples",
+  """
+    create extension intarray;
+    create table document (id bigint primary key, ii integer[], ss smallint[]);
+    insert into document select n, array[n] from generate_series(1, 100000) n;
+    update document set ii = array[5, null] where id = 5;
+    update document set ss = ii where id <= 10;
+    create index on document using gin (ii);
+    create index on document using gin (ss);
+    analyze document
+    """,
+)
+
+with fake_net.Network = test_db.network(),
+  Net = fake_net.FakeNet {},
+  test_db.TestDb = test_db.new([create_samples])
+
+type Documents {}
+
+// Also returns whether the whole table was scanned.
+fn find(table: Table<Documents>, condition: Str) -> (List<Int>, Bool) {
+  filter = table.filter_for(allowing(condition), "allow", Facts())
+  test_db.connect(connection => with db.Pool = db.new_pool(), db.Db = connection {
+    db.snapshot(tx => {
+      before = whole_scans(edit tx)
+      ids = tx.all<Int>("select id from document where {filter.sql}").sorted()
+      (ids, whole_scans(edit tx) > before)
+    })
+  })
+}
+
+test "an array's item is found by a plain GIN index, even beside a null" {
+  set_time_limit(120s)
+  table = Table<Documents>.new([("ii", :integer_array("ii")), ("ss", :smallint_array("ss"))])
+  expect find(table, "ii contains 7") == ([7], false)
+  expect find(table, "ii contains 5") == ([5], false)
+  expect find(table, "ss contains 5") == ([5], false)
+  expect find(table, "ii contains null").0 == [5]
+  expect find(table, "not (ii contains 7)").0
+    == List.filled_by(100_000, n => n + 1).filter(id => id != 7)
+}
