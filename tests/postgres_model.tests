@@ -257,6 +257,31 @@ test "every comparison of a time with a column finds the model's rows in other z
   check_comparisons(["a_timestamptz", "a_timestamp"], columns, rows(), each(zones[1..]))
 }
 
+// These are the ones that come with PostgreSQL, and have operators or casts of their own.
+fn add_extensions() {
+  test_db.connect(connection => with db.Pool = db.new_pool(), db.Db = connection {
+    _ = db.execute("create extension btree_gist")
+    _ = db.execute("create extension citext")
+    _ = db.execute("create extension cube")
+    _ = db.execute("create extension hstore")
+    _ = db.execute("create extension intarray")
+    _ = db.execute("create extension isn")
+    _ = db.execute("create extension ltree")
+    _ = db.execute("create extension pg_trgm")
+    _ = db.execute("create extension seg")
+  })
+}
+
+test "no extension changes the rows that a comparison finds" {
+  set_time_limit(300s)
+  add_extensions()
+  table = samples()
+  fields = table.store().fields.filter(field => field.starts_with("b"))
+  columns: List<Operand> = fields.map(field => :field(field))
+  values: List<Operand> = operands().map(value => :value(value))
+  check_comparisons(fields, columns + values, rows()[..most_values], table: table)
+}
+
 // test/column_types.sh shows that the check against the schema accepts no other mistakes.
 test "a description that's not exact, but is accepted, finds the model's rows" {
   set_time_limit(300s)
