@@ -1,7 +1,11 @@
 # Notes
 
 ## Open questions about the spec
-None.
+- **May a database with `intarray` need its own descriptions?** Here it does, and the check against
+  the schema refuses the usual two. With the extension, only `operator(pg_catalog.@>)` reaches a
+  plain GIN index. Stet refuses that beside a table's rows, and in any program with a `plain` list
+  or an owned table. So as the SQL of `:integer_array` it would break such programs that work today,
+  even with no extension. Those that do have it get the right rows, but not from a plain index.
 
 ## Rules that must always hold
 1. The remaining rules give the same outcome as my originals, however the other facts are filled in.

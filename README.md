@@ -198,6 +198,20 @@ itself.
   times, it reads all that lie between the earliest and the latest. A GIN index serves `contains`
   with a value other than null.
 
+### With `intarray`
+
+The extension `intarray` replaces the operator that `contains` uses on arrays of integers and of
+smallints. If your database has it, describe those columns as `:integer_array_with_intarray` and
+`:smallint_array_with_intarray`. They give the same rows as without the extension, and a plain GIN
+index serves them. The extension's own kinds of index, such as `gin__int_ops`, don't. If the schema
+has the extension, the check refuses `:integer_array` and `:smallint_array`.
+
+Stet refuses the SQL of those two in a statement that takes its rows from server/tables, and in a
+program that has a `plain` list or a table with an owner. There, describe the column as
+`:bigint_array("floors::bigint[]")`. The rows are the same, but it needs a GIN index on that
+expression. Or install the extension in a schema that's outside your search path, and describe the
+columns as usual.
+
 ### Times
 
 `:timestamptz` is a `timestamp with time zone`, and `:timestamp` is a `timestamp without time zone`
@@ -250,7 +264,9 @@ else date_part('epoch', date_trunc('second', expires))::bigint end
 - Texts that aren't in UTF-8, or whose collation isn't deterministic.
 - An array that has more than one dimension, or isn't numbered from 1.
 - A `timestamp without time zone` that holds the time in another zone than UTC.
-- A database that differs from the schema that was checked. Types aren't checked again at run time.
+- A database that differs from the schema that was checked, since types aren't checked again at run
+  time. If only the database has `intarray`, `contains` can fail unless you've
+  [described its columns for that](#with-intarray).
 
 `TooLarge` says which of these `in_store` has passed. With many rules, it can repeat a rule's
 comparisons several times. A filter from 1,000 rules of four comparisons each had about 9,000.
@@ -326,7 +342,8 @@ On a real PostgreSQL 15, which `stet test` starts:
 - That it returns a row just if `in_store` is true of it, and rejects no value. Every operator is
   tried, negated and not, between every two types of column, and between each type and dozens of
   awkward values. So are drawn rule sets. Times are tried in three zones, with fractions of a
-  second and at both ends of PostgreSQL's range. Values stay out of the SQL text because it's only
+  second and at both ends of PostgreSQL's range. Comparisons are tried again with nine extensions
+  installed, including `intarray`. Values stay out of the SQL text because it's only
   made from string literals, which Stet's compiler enforces.
 - That the check against the schema accepts just the descriptions that are named above, among all
   of them on about 40 types of column (test/column_types.sh), and that those give the right rows.

@@ -19,6 +19,10 @@ pub type Column<T> =
   | text_array(Fragment<Name<T, TextArrays>>)
   | varchar_array(Fragment<Name<T, VarcharArrays>>)
   | uuid_array(Fragment<Name<T, UuidArrays>>)
+  // For a database that has the extension `intarray`. They're cases of their own because server/db
+  // refuses their SQL wherever it has to read a statement, as it does beside a table's rows.
+  | smallint_array_with_intarray(Fragment<Name<T, WithIntarray<SmallintArrays>>>)
+  | integer_array_with_intarray(Fragment<Name<T, WithIntarray<IntegerArrays>>>)
 
 // A user's `stet test` may try a fragment in any place that takes its type. So two columns share a
 // type of name only if they're in one table, and the same SQL is valid for both.
@@ -44,6 +48,7 @@ pub type BooleanArrays {}
 pub type TextArrays {}
 pub type VarcharArrays {}
 pub type UuidArrays {}
+pub type WithIntarray<Kind> {}
 
 fn Column.column_type(self) -> ColumnType {
   match self {
@@ -54,8 +59,8 @@ fn Column.column_type(self) -> ColumnType {
     :text(_) | :varchar(_) => :single(:text)
     :uuid(_) => :single(:uuid)
     :timestamptz(_) | :timestamp(_) => :single(:time)
-    :smallint_array(_) => :array(:smallint)
-    :integer_array(_) => :array(:integer)
+    :smallint_array(_) | :smallint_array_with_intarray(_) => :array(:smallint)
+    :integer_array(_) | :integer_array_with_intarray(_) => :array(:integer)
     :bigint_array(_) => :array(:bigint)
     :boolean_array(_) => :array(:boolean)
     :text_array(_) | :varchar_array(_) => :array(:text)
@@ -80,6 +85,8 @@ fn Column.any_name(self) -> Fragment<Name<T, Anything>> {
     :text_array(name) => "{name}"
     :varchar_array(name) => "{name}"
     :uuid_array(name) => "{name}"
+    :smallint_array_with_intarray(name) => "{name}"
+    :integer_array_with_intarray(name) => "{name}"
   }
 }
 
@@ -99,6 +106,8 @@ fn Column.type_test(self) -> SqlCondition<T> {
     // A date passes the first part, but the difference of two is a number.
     :timestamptz(name) | :timestamp(name) =>
       "array_append(array[now()], {name}) = array[now()] and {name} - {name} = now() - now()"
+    // With `intarray`, the second `@>` is ambiguous, as it always is for an array of smallints.
+    :integer_array(name) => "{name} @> array[0] and array[0::smallint] @> array[0::smallint]"
     else => "true"  // The conditions that take these names fit no other type.
   }
 }

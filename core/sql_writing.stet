@@ -140,6 +140,9 @@ fn Column.has_item(self, item: Value) -> SqlCondition<T> {
     :text_array(name) => "{name} @> {sent}::text[]"
     :varchar_array(name) => "{name} @> {sent}::varchar[]"
     :uuid_array(name) => "{name} @> {sent}::uuid[]"
+    // A bare `@>` would be the extension's, which fails on a null and can't use a plain index.
+    :smallint_array_with_intarray(name) => "{name} operator(pg_catalog.@>) {sent}::smallint[]"
+    :integer_array_with_intarray(name) => "{name} operator(pg_catalog.@>) {sent}::integer[]"
     else => "false"
   }
 }

@@ -37,6 +37,8 @@ boolean_array boolean[]
 text_array text[]
 varchar_array varchar(9)[]
 uuid_array uuid[]
+smallint_array_with_intarray smallint[]
+integer_array_with_intarray integer[] own_integers
 END
 
 others='numeric real float8 oid money bit(1) char(9) name citext mood bytea jsonb inet date time
@@ -96,8 +98,17 @@ END
   printf '  }\n}\n'
 } > src/main.stet
 
-stet check --sql -v > report 2>&1 || true
-sed -n "s|^src/main.stet:\([0-9]*\):.* doesn't match the schema.*|\1d|p" report > refused
-sed -f refused src/main.stet | sed -n 's|.*  // ||p' | sort > accepted
-awk '{ for (at = 2; at <= NF; at++) print $1, $at }' fits | sort > expected
-diff expected accepted || { tail -3 report; exit 1; }
+judge() {
+  stet check --sql -v > report 2>&1 || true
+  sed -n "s|^src/main.stet:\([0-9]*\):.* doesn't match the schema.*|\1d|p" report > refused
+  sed -f refused src/main.stet | sed -n 's|.*  // ||p' | sort > accepted
+  awk '{ for (at = 2; at <= NF; at++) print $1, $at }' fits | sort > expected
+  diff expected accepted || { tail -3 report; exit 1; }
+}
+
+judge
+
+# With `intarray`, the two descriptions whose `contains` it would break fit nothing.
+sed -i 's|create extension citext;|& create extension intarray;|' src/main.stet
+sed -i '/^smallint_array /d; /^integer_array /d' fits
+judge

@@ -173,3 +173,8 @@ for wrong in bigint:e timestamp:e integer:c smallint:c timestamptz:q timestamp:q
   if stet check --sql > refusal 2>&1; then echo "$wrong was accepted"; exit 1; fi
   grep -q "doesn't match the schema" refusal
 done
+
+# With `intarray`, an array that's read as bigints can still go beside a table's rows.
+sed -e 's|create table switch|create extension intarray; &|' \
+  -e 's|:[a-z]*_array("\([hi]\)")|:bigint_array("\1::bigint[]")|g' right > src/main.stet
+stet check --sql

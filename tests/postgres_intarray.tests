@@ -18,6 +18,7 @@ const create_samples = db.step(
     update document set ss = ii where id <= 10;
     create index on document using gin (ii);
     create index on document using gin (ss);
+    create index on document using gin ((ii::bigint[]));
     analyze document
     """,
 )
@@ -42,11 +43,24 @@ fn find(table: Table<Documents>, condition: Str) -> (List<Int>, Bool) {
 
 test "an array's item is found by a plain GIN index, even beside a null" {
   set_time_limit(120s)
-  table = Table<Documents>.new([("ii", :integer_array("ii")), ("ss", :smallint_array("ss"))])
+  table = Table<Documents>.new([
+    ("ii", :integer_array_with_intarray("ii")),
+    ("ss", :smallint_array_with_intarray("ss")),
+  ])
   expect find(table, "ii contains 7") == ([7], false)
   expect find(table, "ii contains 5") == ([5], false)
   expect find(table, "ss contains 5") == ([5], false)
   expect find(table, "ii contains null").0 == [5]
   expect find(table, "not (ii contains 7)").0
     == List.filled_by(100_000, n => n + 1).filter(id => id != 7)
+}
+
+test "an array that's read as bigints gives the same rows, by an index on that expression" {
+  set_time_limit(120s)
+  table = Table<Documents>.new([
+    ("ii", :bigint_array("ii::bigint[]")),
+    ("ss", :bigint_array("ss::bigint[]")),
+  ])
+  expect find(table, "ii contains 7") == ([7], false)
+  expect find(table, "ii contains 5 and ii contains null and ss contains 5").0 == [5]
 }

@@ -5,7 +5,7 @@ import json
 import net { Net }
 import random { Rng }
 import residual { Condition, Facts, Operand, Operator, Rule, RuleSet, Value }
-import residual/postgres { SqlFilter, Table }
+import residual/postgres { Column, SqlFilter, Table }
 import server/db
 import server/test_db
 
@@ -44,8 +44,10 @@ with fake_net.Network = test_db.network(),
 
 type Samples {}
 
-fn samples() -> Table<Samples> {
-  Table.new([
+fn samples() -> Table<Samples> { Table.new(descriptions()) }
+
+fn descriptions() -> List<(Text, Column<Samples>)> {
+  [
     ("a_smallint", :smallint("a_smallint")),
     ("a_integer", :integer("a_integer")),
     ("a_bigint", :bigint("a_bigint")),
@@ -78,7 +80,7 @@ fn samples() -> Table<Samples> {
     ("b_text_array", :text_array("b_text_array")),
     ("b_varchar_array", :varchar_array("b_varchar_array")),
     ("b_uuid_array", :uuid_array("b_uuid_array")),
-  ])
+  ]
 }
 
 const key = "a0eebc99-9c0b-4ef8-bb6d-6bb9bd380a11"
@@ -275,8 +277,11 @@ fn add_extensions() {
 test "no extension changes the rows that a comparison finds" {
   set_time_limit(300s)
   add_extensions()
-  table = samples()
-  fields = table.store().fields.filter(field => field.starts_with("b"))
+  var described = Map.of_pairs(descriptions().filter(entry => entry.0.starts_with("b")))
+  described["b_smallint_array"] = :smallint_array_with_intarray("b_smallint_array")
+  described["b_integer_array"] = :integer_array_with_intarray("b_integer_array")
+  table = Table.new(described.map((field, column) => (field, column)))
+  fields = table.store().fields
   columns: List<Operand> = fields.map(field => :field(field))
   values: List<Operand> = operands().map(value => :value(value))
   check_comparisons(fields, columns + values, rows()[..most_values], table: table)
