@@ -1,0 +1,86 @@
+// A rule can have thousands of choices, and as much can be known of one field, from a long list or
+// from another wide rule. The time mustn't grow as one of those sizes multiplied by the other.
+import residual { Facts, Rule, RuleSet, Store, parse }
+import tasks
+
+data Mismatch { job: Text }
+
+// N stands for each of the first `count` multiples of `step`.
+fn wide(part: Str, joiner: Str, count: Size, step: Int = 1) -> Text {
+  List.filled_by(count, n => "({part})".replace("N", "{n * step}")).join(" {joiner} ")
+}
+
+fn ids(count: Size) -> Facts {
+  Map.of_pairs([("ids", :list(List.filled_by(count, n => :number(n))))])
+}
+
+fn rules_of(denied: Str, allowed: Str) -> RuleSet<Bool> {
+  RuleSet {
+    rules: [
+      Rule { when: parse(denied), outcome: false },
+      Rule { when: parse(allowed), outcome: true },
+    ],
+    otherwise: false,
+  }
+}
+
+const fields: List<Text> = ["id", "parent", "team"]
+
+fn record_of(values: [Int]) -> Facts {
+  Map.of_pairs(List.filled_by(values.size, at => (fields[at], :number(values[at]))))
+}
+
+fn in_time<T: Owned + Copy>(job: Str, call: fn() -> T) -> T {
+  started = Clock.monotonic()
+  made = tasks.isolated(limits: tasks.Limits { cpu: :total(5s) }, () => call()) catch stop {
+    Console.print("{job}: {stop}")
+    fail Mismatch { job }
+  }
+
+  Console.print("{job}: {Clock.monotonic() - started}")
+  made
+}
+
+fn check(job: Str, rules: RuleSet<Bool>, passed: [List<Int>], refused: [List<Int>]) {
+  known = ids(100_000)
+  remaining = in_time("{job}, as rules", () => rules.specialize(known))
+  single = in_time("{job}, as a condition", () => rules.condition_for(true, known))
+  filter = in_time("{job}, as a filter", () => rules.filter_for(true, known, Store { fields }))
+  if filter.afterward != :constant(true) { fail Mismatch { job } }
+  for values in passed + refused {
+    record = record_of(values)
+    answers = [remaining.decide(record), single.holds(record), filter.in_store.holds(record)]
+    if answers.has(not passed.has(values)) { fail Mismatch { job } }
+  }
+}
+
+fn main() {
+  evens = wide("id == N", "or", 50_000, 2)
+  check(
+    "a list and then choices",
+    rules_of("id not in ids", evens),
+    [[0], [99_998]],
+    [[1], [99_999], [100_000]],
+  )
+  check(
+    "a list and choices",
+    rules_of("false", "id in ids and ({evens})"),
+    [[0], [99_998]],
+    [[1], [99_999], [100_000]],
+  )
+
+  odds = wide("id != N", "and", 50_000, 2)
+  check(
+    "exclusions and a list",
+    rules_of("false", "{odds} and id in ids"),
+    [[1], [99_999]],
+    [[0], [99_998], [100_000]],
+  )
+
+  check(
+    "two wide rules",
+    rules_of(wide("id == N", "or", 20_000), wide("id == parent and team == N", "or", 20_000)),
+    [[20_000, 20_000, 19_999]],
+    [[19_999, 19_999, 0], [20_000, 20_000, 20_000], [20_000, 20_001, 0]],
+  )
+}
