@@ -54,7 +54,62 @@ fn check(job: Str, rules: RuleSet<Bool>, passed: [List<Int>], refused: [List<Int
   }
 }
 
+// The ways to say a lot about `id`: by the list `ids`, or by a wide rule, which has an N.
+const openings: List<Text> = [
+  "id not in ids",
+  "id in ids",
+  "id == N",
+  "(id == N and team == N) or id contains N",
+  "id in ids or not (id >= 0 and id <= 50001)",
+  "id != ids",
+  "id == ids",
+]
+
+// What each choice of a wide rule can ask. The store lacks `x`.
+const choices: List<Text> = [
+  "id == N",
+  "id == 1N0 and x == N",
+  "id != N and team == N",
+  "id in [N, 1N0] and team == N",
+  "id > N and id < 1N0 and team == N",
+  "id == parent and team == N",
+  "id != otherN",
+  "id contains N and team == N",
+  "parent in id and team == N",
+  "id == 1N0 or (id > N and team == N)",
+]
+
+fn check_shape(job: Str, rules: RuleSet<Bool>) {
+  known = ids(50_000)
+  open = rules.fields().filter(field => not known.has(field))
+  store = Store { fields: open.filter(field => field != "x").keys() }
+  filter = in_time(job, () => rules.filter_for(true, known, store))
+  for value in [0, 7, 50_000] {
+    var record = copy known
+    for field in open { record[field] = :number(value) }
+    is_kept = filter.in_store.holds(record) and filter.afterward.holds(record)
+    if is_kept != rules.decide(record) { fail Mismatch { job } }
+  }
+}
+
+// The wide rule comes after each opening and denies, or shares a rule with it and allows.
+fn check_shapes() {
+  for opening in openings {
+    first = wide(opening, "or", if opening.contains("N") { 20_000 } else { 1 })
+    for choice in choices {
+      second = wide(choice, "or", 10_000)
+      var denials = rules_of(first, second)
+      denials.rules[1].outcome = false
+      denials.otherwise = true
+      check_shape("{opening}; {choice}", denials)
+      check_shape("{opening}; {choice}, in one", rules_of("false", "not ({first}) and ({second})"))
+    }
+  }
+}
+
 fn main() {
+  check_shapes()
+
   evens = wide("id == N", "or", 50_000, 2)
   check(
     "a list and then choices",
