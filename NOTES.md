@@ -29,6 +29,8 @@
     least. So `expires > now` holds of `infinity`, as it does in SQL.
 16. If my statements pass the check against the schema, I get just the rows that my rules give the
     outcome, apart from the limits that the README names.
+17. At the default effort, the time doesn't grow as a rule's choices multiplied by the length of a
+    list that's mentioned once, or by another rule's choices.
 
 ## Other rules that a user would notice
 - A fact is null, true or false, a whole number of 64 bits, a text, or a list of those. There are no
@@ -37,7 +39,8 @@
   So `not (age < 18)` holds for a null age, and `age >= 18` doesn't. Null equals null, so
   `owner == user.id` holds of an ownerless record for a user whose id is null.
 - Not every dead rule is removed, since finding them all can take exponential time. The search has a
-  limit that the caller can raise, and a rule that it can't show to be dead is kept.
+  limit that the caller can raise, and a rule that it can't show to be dead is kept. So is a
+  part that's too costly to show dead, and it counts toward PostgreSQL's limits.
 - `effort` doesn't limit memory. A caller who raises it to a billion can use 1.5 GB on one rule of
   2,000 choices.
 - A condition that's built in code has no limit on its depth. One that's nested many thousands deep
@@ -55,8 +58,9 @@
 - A rule that every remaining record matches becomes the default, and rules at the end that give the
   default's outcome are removed. To know which rule decided, put its name in its outcome.
 - The store's part is the tightened condition, with the rules as they were written added unless a
-  search shows that they'd exclude nothing more. So with several hundred rules or little `effort`,
-  it can say everything twice. `afterward` may repeat what the store has checked in other words.
+  search shows that they'd exclude nothing more. So with several hundred rules, a thousand choices
+  or little `effort`, it can say everything twice. `afterward` may repeat what the store has checked
+  in other words.
 - A record needs every field that's mentioned, even one that wouldn't change its answer.
 - A field's name is only a name: `doc.owner` isn't looked up inside `doc`.
 - Outcomes are compared by `==`. So no record gets the chosen outcome NaN, and a last rule that

@@ -363,8 +363,12 @@ With no database:
   comparisons a rule, which the last parameter, `effort`, changes. A comparison with a long list, or
   of a field that's been limited by one, counts as many. More effort can take more memory as well as
   time. The search also misses some that depend on several fields, such as
-  `a < b and b < c and c < a`. A dead rule that's kept changes no outcome.
+  `a < b and b < c and c < a`. Where thousands of choices would each have to go through a long list,
+  only some are tightened, and more with more effort. A dead rule or part that's kept changes no
+  outcome.
 - Speed. In test/scale.stet, a filter takes about 1 ms to make from 20 rules, and from 20 ms to 2 s
   from 1,000. That can grow with the square of their number. A long list can add time for each rule
-  after it, such as 10 to 50 ms for 100,000 items, and each mention of it is a copy. Checking a
-  record takes time in proportion to the size of the condition, including its lists.
+  after it, such as 10 to 50 ms for 100,000 items, and each mention of it is a copy. A rule's
+  choices don't multiply that: in test/wide_rules.stet, tens of thousands after a long list or
+  another wide rule take up to about 1 s. Checking a record takes time in proportion to the size of
+  the condition, including its lists.

@@ -51,49 +51,53 @@ pub fn Knowledge.new() -> Knowledge {
 }
 
 // A copy of just the part that bears on these conditions, which is often far less than the whole.
-pub fn Knowledge.about(self, conditions: [Condition]) -> Knowledge {
+// It shares its ranges with this one.
+pub fn Knowledge.about(edit self, conditions: [Condition]) -> Knowledge {
   claim every record: Facts {
-    if @fits(record) { result.fits(record) }
+    if (old self).fits(record) { @fits(record) and result.fits(record) }
   }
 
   var part = Knowledge()
-  part.copy_about(conditions, self)
+  part.copy_about(conditions, edit self)
   part
 }
 
-fn Knowledge.copy_about(edit self, conditions: [Condition], whole: Knowledge) {
+fn Knowledge.copy_about(edit self, conditions: [Condition], edit whole: Knowledge) {
   claim every record: Facts {
-    if (old self).fits(record) and whole.fits(record) { @fits(record) }
+    if (old self).fits(record) and (old whole).fits(record) { @fits(record) and whole.fits(record) }
   }
 
   for condition in conditions {
     match condition {
-      :compare(comparison) | :negated(:compare(comparison)) => @copy_for(comparison, whole)
-      :all_of(parts) | :any_of(parts) => @copy_about(parts, whole)
+      :compare(comparison) | :negated(:compare(comparison)) => @copy_for(comparison, edit whole)
+      :all_of(parts) | :any_of(parts) => @copy_about(parts, edit whole)
       :constant(_) | :negated(_) => {}
     }
   }
 }
 
-fn Knowledge.copy_for(edit self, comparison: Comparison, whole: Knowledge) {
+fn Knowledge.copy_for(edit self, comparison: Comparison, edit whole: Knowledge) {
   claim every record: Facts {
-    if (old self).fits(record) and whole.fits(record) { @fits(record) }
+    if (old self).fits(record) and (old whole).fits(record) { @fits(record) and whole.fits(record) }
   }
 
   if whole.answers.get(comparison) is some(answer) { @answers[comparison] = answer }
   :field(left) = comparison.left else return
-  @copy_range(left, whole)
+  @copy_range(left, edit whole)
   :field(right) = comparison.right else return
-  @copy_range(right, whole)
+  @copy_range(right, edit whole)
   if whole.standings.get((left, right)) is some(ways) { @standings[(left, right)] = ways }
   if whole.standings.get((right, left)) is some(ways) { @standings[(right, left)] = ways }
 }
 
-fn Knowledge.copy_range(edit self, field: Text, whole: Knowledge) {
-  if not @ranges.has(field) and whole.ranges.get(field) is some(held) {
-    var shared = copy held
-    shared.freeze()
-    @ranges[field] = shared
+fn Knowledge.copy_range(edit self, field: Text, edit whole: Knowledge) {
+  claim every record: Facts {
+    if (old self).fits(record) and (old whole).fits(record) { @fits(record) and whole.fits(record) }
+  }
+
+  if not @ranges.has(field) and edit whole.ranges.get(field) is some(held) {
+    held.freeze()
+    @ranges[field] = copy held
   }
 }
 
@@ -113,24 +117,37 @@ pub fn Knowledge.learn(edit self, condition: Condition, answer: Bool) {
     if (old self).fits(record) and condition.is_true(record) == answer { @fits(record) }
   }
 
+  var budget = budget_for(rule_count: 0, effort: 0)
+  @learn_within(condition, answer, edit budget)
+}
+
+// The same, with a budget that's shared with other calls.
+pub fn Knowledge.learn_within(edit self, condition: Condition, answer: Bool, edit budget: Int) {
+  claim every record: Facts {
+    if (old self).fits(record) and condition.is_true(record) == answer { @fits(record) }
+  }
+
   match condition {
-    :compare(comparison) => @learn_comparison(comparison, answer)
-    :negated(inner) => @learn(inner, not answer)
-    :all_of(parts) if answer => @learn_each(parts, answer)
-    :any_of(parts) if not answer => @learn_each(parts, answer)
+    :compare(comparison) => {
+      if not @is_quick_to_learn(comparison, answer) { @pay_or_forget(comparison, edit budget) }
+      @learn_comparison(comparison, answer)
+    }
+    :negated(inner) => @learn_within(inner, not answer, edit budget)
+    :all_of(parts) if answer => @learn_each(parts, answer, edit budget)
+    :any_of(parts) if not answer => @learn_each(parts, answer, edit budget)
     :constant(constant) => if constant != answer { @is_contradictory = true }
     :all_of(_) | :any_of(_) => {}
   }
 }
 
-fn Knowledge.learn_each(edit self, parts: [Condition], answer: Bool) {
+fn Knowledge.learn_each(edit self, parts: [Condition], answer: Bool, edit budget: Int) {
   claim every record: Facts {
     if (old self).fits(record) and parts.all(part => part.is_true(record) == answer) {
       @fits(record)
     }
   }
 
-  for part in parts { @learn(part, answer) }
+  for part in parts { @learn_within(part, answer, edit budget) }
 }
 
 fn Knowledge.learn_comparison(edit self, comparison: Comparison, answer: Bool) {
@@ -225,8 +242,13 @@ fn Knowledge.narrow(edit self, field: Text, limits: Range) {
   }
 
   edit held = @ranges.get_or_insert(field, :own(range.everything))
-  if held is :frozen(shared) { held = :own(copy shared.value) }
-  if edit held is :own(own) { own.narrow(limits) }
+  if limits is :listed(values) {
+    held = :own(held.range().among(values))  // This needs no copy of a range that's shared.
+  } else {
+    if held is :frozen(shared) { held = :own(copy shared.value) }
+    if edit held is :own(own) { own.narrow(limits) }
+  }
+
   if held.range().shared_with(range.everything) == :nothing { @is_contradictory = true }
 }
 
@@ -242,7 +264,8 @@ fn Knowledge.range_of(self, field: Text) -> read Range {
 // and those in its fields' ranges.
 pub fn Knowledge.cost_of(self, comparison: Comparison) -> Cost {
   if comparison is Comparison { left: :field(field), operator: :equal, right: :value(_) }
-      and @range_of(field) is :open(_) {
+      and @range_of(field) is :open(_)
+      and @range_of(field).can_look_up(1) {
     return 1  // One value is looked up among those that are excluded, or joins them.
   }
 
@@ -254,6 +277,24 @@ fn Knowledge.items_in(self, operand: Operand) -> Size {
     :field(field) => @range_of(field).item_count()
     :value(:list(items)) => items.size
     :value(_) => 0
+  }
+}
+
+// The effort that it takes to copy what a condition says, or what's learned from it.
+pub fn cost_to_copy(condition: Condition) -> Int {
+  claim result >= 0
+
+  match condition {
+    :compare(Comparison { right: :value(:list(items)), .. }) =>
+      1 + items.size / items_per_comparison
+    :constant(_) | :compare(_) => 1
+    :negated(inner) => cost_to_copy(inner)
+    :all_of(parts) | :any_of(parts) => {
+      var cost = 0
+      for part in parts { cost = cost.saturating_add(cost_to_copy(part)) }
+
+      cost
+    }
   }
 }
 
@@ -270,6 +311,60 @@ fn cost_of_items(count: Int) -> Cost {
   require count >= 0
 
   min(1 + count / items_per_comparison, max_cost)
+}
+
+// A condition can have any number of comparisons, so they can't each go through a long range. Those
+// of one job share this budget, which pays for each item that they go through.
+pub fn budget_for(rule_count: Size, effort: Size) -> Int {
+  (effort + 10_000).saturating_mul(rule_count + 100)
+}
+
+// However long the ranges are, a budget can afford to go through them several times.
+const max_charge = 250_000
+
+// Whether a comparison can be answered or tightened without going through a long range.
+pub fn Knowledge.is_quick(self, comparison: Comparison) -> Bool {
+  if @items_in_ranges(comparison) <= range.short { return true }
+  comparison is Comparison { left: :field(field), operator: :equal | :is_in, right: :value(_) }
+    and @range_of(field).can_look_up(@items_in(comparison.right) + 1)
+}
+
+// Taking values out of a range that's shared means copying it first.
+fn Knowledge.is_quick_to_learn(self, comparison: Comparison, answer: Bool) -> Bool {
+  :field(field) = comparison.left else return true
+  @is_quick(comparison) and (answer or @ranges.get(field) is some(:own(_)))
+}
+
+fn Knowledge.items_in_ranges(self, comparison: Comparison) -> Int {
+  count = @items_in(comparison.left)
+  if comparison.right is :field(_) { count + @items_in(comparison.right) } else { count }
+}
+
+// Pays for going through the ranges of a comparison's fields. If the budget is spent, it forgets
+// their items instead, so that there's nothing to go through.
+pub fn Knowledge.pay_or_forget(edit self, comparison: Comparison, edit budget: Int) {
+  claim every record: Facts {
+    if (old self).fits(record) { @fits(record) }
+  }
+
+  count = @items_in_ranges(comparison)
+  if count <= range.short { return }
+  if budget > 0 {
+    budget -= min(count, max_charge)
+    return
+  }
+
+  if comparison.left is :field(left) { @forget_items(left) }
+  if comparison.right is :field(right) { @forget_items(right) }
+}
+
+fn Knowledge.forget_items(edit self, field: Text) {
+  claim every record: Facts {
+    if (old self).fits(record) { @fits(record) }
+  }
+
+  wider = @range_of(field).without_items()
+  @ranges[field] = :own(wider)
 }
 
 // The values of a field for which a comparison with a constant would give this answer.
@@ -315,6 +410,38 @@ pub fn Knowledge.answer_to(self, comparison: Comparison) -> Bool? {
   }
 
   @answers.get(comparison)
+}
+
+// Whether what's known shows a condition to be false by its comparisons one at a time. That takes
+// no copies and no cases, and each comparison is paid for from the budget.
+pub fn Knowledge.plainly_rules_out(self, condition: Condition, edit budget: Int) -> Bool {
+  claim every record: Facts {
+    if result and @fits(record) { not condition.is_true(record) }
+  }
+
+  match condition {
+    :compare(comparison) | :negated(:compare(comparison)) => {
+      if budget <= 0 { return false }
+      budget -= cost_to_copy(condition)
+      @is_quick(comparison) and @answer_to(comparison) == some(condition is :negated(_))
+    }
+    :all_of(parts) => {
+      for part in parts {
+        if budget <= 0 { break }
+        if @plainly_rules_out(part, edit budget) { return true }
+      }
+
+      false
+    }
+    :any_of(parts) => {
+      for part in parts {
+        if not @plainly_rules_out(part, edit budget) { return false }
+      }
+
+      true
+    }
+    :constant(_) | :negated(_) => condition == :constant(false)
+  }
 }
 
 // Replaces a field that can only have one value by that value.

@@ -36,12 +36,47 @@ fn Open.has(self, value: Value) -> Bool {
   is_spanned and not @excluded.has(value)
 }
 
+// A range that lists no more than this many items is quick to go through.
+pub const short = 64
+
 // How many values it lists, as either allowed or excluded.
 pub fn Range.item_count(self) -> Size {
   match self {
-    :listed(values) => values.size
-    :open(open) => open.excluded.size
+    :listed(values) => item_count(values)
+    :open(open) => item_count(open.excluded)
   }
+}
+
+// A set of few values isn't short if one of them is a long list, which is hashed again and again.
+fn item_count(values: Set<Value>) -> Size {
+  var count: Size = values.size
+  if count > short { return count }
+  for value in values {
+    if value is :list(items) { count = max(count, 4 * min(items.size, 1_000_000)) }
+  }
+
+  count
+}
+
+// Whether this many values can be looked up or taken out without going through its items. Where
+// the excluded ones may fill a span, it takes that to find out what's left.
+pub fn Range.can_look_up(self, count: Size) -> Bool {
+  match self {
+    :listed(values) => values.size > short
+    :open(open) => open.has_unordered
+      or open.numbers is none
+      or (open.numbers is some(span) and span.has_at_least(open.excluded.size + count + 2))
+  }
+}
+
+// A wider range, which lists nothing.
+pub fn Range.without_items(self) -> Range {
+  claim every value: Value {
+    if @has(value) { result.has(value) }
+  }
+
+  :open(open) = self else return everything
+  :open(Open { numbers: open.numbers, texts: open.texts, has_unordered: open.has_unordered })
 }
 
 // The values x for which `x operator constant` gives this answer. No range can say what a list
@@ -75,13 +110,23 @@ fn one_of(values: [Value], answer: Bool) -> Range {
   }
 }
 
+// The range of just those of these values that this one has.
+pub fn Range.among(self, values: Set<Value>) -> Range {
+  claim every value: Value { result.has(value) == (@has(value) and values.has(value)) }
+
+  :listed(values.filter(value => @has(value)))
+}
+
 // Keeps only the values that the other range has too.
 pub fn Range.narrow(edit self, other: Range) {
   claim every value: Value { @has(value) == ((old self).has(value) and other.has(value)) }
 
   match other {
-    :listed(values) => self = :listed(values.filter(value => @has(value)))
+    :listed(values) => self = @among(values)
     :open(limits) => match edit self {
+      :listed(values) if other.without_items() == everything => for value in limits.excluded {
+        values.swap_remove(value)
+      }
       :listed(values) => values.retain(value => limits.has(value))
       :open(open) => {
         open.numbers = overlap(open.numbers, limits.numbers)
@@ -145,9 +190,7 @@ fn add_shared(edit shared: Shared, span: Span, a: Open, b: Open) {
 
   // A span this long has several values left, so there's no need to step over the excluded ones.
   enough = a.excluded.size + b.excluded.size + 2
-  if span.start is :number(start)
-      and start.checked_add(enough - 1) is some(far)
-      and span.has(:number(far)) {
+  if span.has_at_least(enough) {
     shared = :several
     return
   }

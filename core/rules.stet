@@ -3,7 +3,7 @@ import json { Json }
 
 import ./condition { Condition, Facts, MissingFact, add_fields }
 import ./fold { agrees }
-import ./knowledge { Knowledge }
+import ./knowledge { Knowledge, budget_for }
 import ./search { Premises }
 import ./simplify { simplify }
 import ./store { Filter, Store, split }
@@ -76,7 +76,7 @@ pub fn RuleSet.fields(self) -> Set<Text> {
 // is left open, while one that's there as null is known to be null.
 //
 // `effort` is about how many comparisons may be looked at to show that one rule is dead, where one
-// with a long list counts as many. It affects how many rules remain, and never an outcome.
+// with a long list counts as many. It affects how much remains, and never an outcome.
 pub fn RuleSet.specialize(self, known: Facts, effort: Size = default_effort) -> RuleSet<Outcome> {
   claim every record: Facts {
     if agrees(record, known) {
@@ -109,7 +109,8 @@ pub fn RuleSet.specialize(self, known: Facts, effort: Size = default_effort) -> 
     }
 
     if unmatched.knowledge.is_contradictory { break }
-    when = simplify(fold.fill_in(rule.when, known), unmatched.knowledge)
+    filled = fold.fill_in(rule.when, known)
+    when = simplify(filled, unmatched.about(filled), budget_for(1, effort))
     if unmatched.rule_out(when, effort) { continue }
     unmatched.add(fold.opposite(when))
     remaining.rules.push(Rule { when, outcome: rule.outcome })
@@ -170,7 +171,11 @@ pub fn RuleSet.condition_for(
 
   // The other outcomes needn't be told apart, which lets more rules go.
   remaining = @asking_for(wanted).specialize(known, effort)
-  simplify(as_condition(remaining.rules, remaining.otherwise), Knowledge())
+  simplify(
+    as_condition(remaining.rules, remaining.otherwise),
+    Knowledge(),
+    budget_for(@rules.size, effort),
+  )
 }
 
 // Returns that same condition in two parts: one for the store, and one to check on what it finds.
@@ -214,7 +219,13 @@ pub fn RuleSet.filter_for(
   claim terminates
   claim never panics except ["deep recursion", "deep values"]
 
-  split(@condition_for(wanted, known, effort), @as_written(wanted, known), store, effort)
+  split(
+    @condition_for(wanted, known, effort),
+    @as_written(wanted, known),
+    store,
+    effort,
+    @rules.size,
+  )
 }
 
 // The condition for an outcome with the known facts filled in, and nothing tightened.

@@ -2,13 +2,15 @@
 // a search has a limit on its effort, and one that gives up says that they might be.
 import ./condition { Condition, Facts }
 import ./fold { group_is_true }
-import ./knowledge { Knowledge }
+import ./knowledge { Knowledge, cost_to_copy }
 
 // Conditions that are all taken to be true.
 pub type Premises {
   pub readonly knowledge: Knowledge,
   // The part of them that Knowledge can't hold.
   choices: List<Condition>,
+  // About how much effort it takes to copy both.
+  size: Int,
 }
 
 pub spec fn Premises.fit(self, record: Facts) -> Bool {
@@ -18,7 +20,7 @@ pub spec fn Premises.fit(self, record: Facts) -> Bool {
 pub fn Premises.new() -> Premises {
   claim every record: Facts { result.fit(record) }
 
-  Premises { knowledge: Knowledge(), choices: [] }
+  Premises { knowledge: Knowledge(), choices: [], size: 0 }
 }
 
 // The condition should be in normal form, or some of it is forgotten.
@@ -27,10 +29,20 @@ pub fn Premises.add(edit self, take condition: Condition) {
     if (old self).fit(record) and (old condition).is_true(record) { @fit(record) }
   }
 
+  @size = @size.saturating_add(cost_to_copy(condition))
   @knowledge.learn(condition, true)
   var parts = fold.parts_of(true, condition)
   parts.retain(is_choice)
   @choices.append(parts)
+}
+
+// What's known that bears on a condition.
+pub fn Premises.about(edit self, condition: Condition) -> Knowledge {
+  claim every record: Facts {
+    if (old self).fit(record) { @fit(record) and result.fits(record) }
+  }
+
+  @knowledge.about([condition])
 }
 
 // Whether no record can meet both the premises and this condition. `effort` is about how many
@@ -41,39 +53,61 @@ pub fn Premises.rule_out(edit self, condition: Condition, effort: Size) -> Bool 
     if result and @fit(record) { not condition.is_true(record) }
   }
 
-  if condition == :constant(false) or @knowledge.is_contradictory { return true }
-
-  // The condition joins the list for a moment, so that the list needn't be copied.
   var effort_left = Int(effort)
-  @choices.push(condition)
-  is_ruled_out = is_impossible(@choices, @knowledge, edit effort_left)
-  _ = @choices.pop()
-  is_ruled_out
+  @search(condition, edit effort_left)
 }
 
-// The same for a condition that's made of many rules, each of which gets an effort of its own.
-// In such a condition, an "and" ends with the rules that come after its refusals.
-pub fn Premises.rule_out_by_cases(edit self, condition: Condition, effort: Size) -> Bool {
+fn Premises.search(edit self, condition: Condition, edit effort: Int) -> Bool {
   claim identical(self, old self)
   claim every record: Facts {
     if result and @fit(record) { not condition.is_true(record) }
   }
 
-  match condition {
-    :any_of(cases) => {
-      for case in cases {
-        if not @rule_out_by_cases(case, effort) { return false }
-      }
+  if condition == :constant(false) or @knowledge.is_contradictory { return true }
 
-      true
-    }
-    :all_of(parts) if parts.last() is some(last) and is_choice(last) => {
-      var narrower = copy self
-      narrower.add(:all_of(parts[..parts.size - 1]))
-      narrower.rule_out_by_cases(last, effort)
-    }
-    else => @rule_out(condition, effort)
+  // The condition joins the list for a moment, so that the list needn't be copied.
+  @choices.push(condition)
+  is_ruled_out = is_impossible(@choices, @knowledge, edit effort)
+  _ = @choices.pop()
+  is_ruled_out
+}
+
+// The same for a condition that's made of many rules, each of which gets an effort of its own.
+// In such a condition, an "and" ends with the rules that come after its refusals. A rule can have
+// any number of cases, so their searches and their copies of the premises also share a budget.
+pub fn Premises.rule_out_by_cases(
+  edit self,
+  condition: Condition,
+  effort: Size,
+  edit budget: Int,
+) -> Bool {
+  claim identical(self, old self)
+  claim every record: Facts {
+    if result and @fit(record) { not condition.is_true(record) }
   }
+
+  if @knowledge.is_contradictory { return true }
+  if condition is :any_of(cases) {
+    for case in cases {
+      if not @rule_out_by_cases(case, effort, edit budget) { return false }
+    }
+
+    return true
+  }
+
+  if @knowledge.plainly_rules_out(condition, edit budget) { return true }
+  if budget <= 0 { return false }
+  budget = budget.saturating_sub(@size).saturating_sub(cost_to_copy(condition))
+  if condition is :all_of(parts) and parts.last() is some(last) and is_choice(last) {
+    var narrower = copy self
+    narrower.add(:all_of(parts[..parts.size - 1]))
+    return narrower.rule_out_by_cases(last, effort, edit budget)
+  }
+
+  var effort_left = Int(effort)
+  is_ruled_out = @search(condition, edit effort_left)
+  budget = budget.saturating_sub(effort.saturating_sub(effort_left))
+  is_ruled_out
 }
 
 // allow(deep-input): each call settles a comparison and pays for all that are left, so the depth is

@@ -1,4 +1,5 @@
 import ./syntax { parse }
+import ./value { Value }
 
 fn simplified(text: Str) -> Text {
   "{simplify(fold.fill_in(parse(text), Facts()), Knowledge())}"
@@ -68,4 +69,22 @@ test "two fields' ranges can settle a comparison of them" {
 test "a field with one value is replaced by it" {
   expect simplified("a == 5 and a < b") == "a == 5 and b > 5"
   expect simplified("a in b and a == 5") == "b contains 5 and a == 5"
+}
+
+fn long_list() -> Text { "{Value.list(List.filled_by(1_000, n => :number(2 * n)))}" }
+
+fn simplified_within(text: Str, budget: Int) -> Text {
+  condition = fold.fill_in(parse(text.replace("LIST", long_list())), Facts())
+  "{simplify(condition, Knowledge(), budget)}".replace(long_list(), "LIST")
+}
+
+test "looking values up in a long list takes only the budget for one copy of it" {
+  expect simplified_within("x in LIST and (x == 1 or x == 2 or x == 5 or x in [3, 4, 6])", 1_000)
+    == "x in LIST and (x == 2 or x in [4, 6])"
+}
+
+test "what a long list would settle is kept once the budget is spent" {
+  text = "x in LIST and (x < 0 or y == 1)"
+  expect simplified_within(text, 10_000) == "x in LIST and y == 1"
+  expect simplified_within(text, 0) == text
 }

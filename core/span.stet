@@ -12,6 +12,13 @@ pub fn Span.has(self, value: Value) -> Bool {
     and (@end is none or @end is some(end) and value.is_below(end))
 }
 
+// Whether it's a span of at least this many numbers.
+pub fn Span.has_at_least(self, count: Int) -> Bool {
+  require count >= 1
+
+  @start is :number(start) and start.checked_add(count - 1) is some(far) and @has(:number(far))
+}
+
 // The values in both spans, or none if there aren't any.
 pub fn Span.overlap(self, other: Span) -> Span? {
   claim every value: Value {

@@ -3,7 +3,7 @@ import json { Json }
 
 import ./condition { Comparison, Condition, Facts, Operand }
 import ./fold { any_mentions, group_is_true }
-import ./knowledge { Knowledge }
+import ./knowledge { Knowledge, budget_for }
 import ./search { Premises }
 import ./simplify { simplify }
 import ./value { Operator }
@@ -65,7 +65,13 @@ pub spec fn Store.understands_a_part_of(self, condition: Condition) -> Bool {
 // `as_written` is the same condition before it was tightened. The store gets what it can run of
 // both, since tightening may drop one of its comparisons for following from others that it can't
 // run, or bring in an operator that it lacks. They should be in normal form, or it gets less.
-pub fn split(condition: Condition, as_written: Condition, store: Store, effort: Size) -> Filter {
+pub fn split(
+  condition: Condition,
+  as_written: Condition,
+  store: Store,
+  effort: Size,
+  rule_count: Size = 1,
+) -> Filter {
   claim every record: Facts {
     if condition.is_true(record) == as_written.is_true(record) {
       condition.is_true(record)
@@ -96,10 +102,11 @@ pub fn split(condition: Condition, as_written: Condition, store: Store, effort: 
   var left_over = fold.parts_of(true, condition)
   left_over.retain(part => not store.can_run(part))
 
-  loose = both(store.loosened(condition), store.loosened(as_written), effort)
+  budget = budget_for(rule_count, effort)
+  loose = both(store.loosened(condition), store.loosened(as_written), effort, budget)
 
   // Tightening can bring in another operator, as when a range of one value becomes `==`.
-  tight = simplify(loose, Knowledge())
+  tight = simplify(loose, Knowledge(), budget)
   Filter {
     in_store: if store.can_run(tight) { tight } else { loose },
     afterward: fold.all_of(left_over),
@@ -107,7 +114,7 @@ pub fn split(condition: Condition, as_written: Condition, store: Store, effort: 
 }
 
 // Joins two conditions by "and", leaving out the second where it's seen to add nothing.
-fn both(first: Condition, take second: Condition, effort: Size) -> Condition {
+fn both(first: Condition, take second: Condition, effort: Size, take budget: Int) -> Condition {
   claim every record: Facts {
     result.is_true(record) == (first.is_true(record) and (old second).is_true(record))
   }
@@ -128,7 +135,11 @@ fn both(first: Condition, take second: Condition, effort: Size) -> Condition {
 
   var premises = Premises()
   premises.add(fold.opposite(added))
-  if premises.rule_out_by_cases(first, effort) { first } else { fold.all_of([first, added]) }
+  if premises.rule_out_by_cases(first, effort, edit budget) {
+    first
+  } else {
+    fold.all_of([first, added])
+  }
 }
 
 // Takes whatever the store can't evaluate to be true. That can only let more records through,

@@ -100,3 +100,14 @@ test "the store isn't also given the untightened rules where they'd add nothing"
 
   expect query(rules) == alive.join(" or ")
 }
+
+test "nor is it given a wide rule twice, when a list has ruled out some of its choices" {
+  known: Facts = Map.of_pairs([("ids", :list(List.filled_by(10_000, n => :number(2 * n))))])
+  wide = List.filled_by(10_000, n => "a == {n}").join(" or ")
+  rules = RuleSet {
+    rules: [rule("a not in ids or x == 1", :deny), rule(wide, :allow)],
+    otherwise: :deny,
+  }
+
+  expect "{rules.filter_for(:allow, known, store).in_store}".count("==") == 5_000
+}
