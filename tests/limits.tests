@@ -1,0 +1,112 @@
+// An index only sees the comparisons of its own column with values. So where the store's part holds
+// a column within a limit that the rules wrote, those comparisons alone have to hold it there.
+import random { Rng }
+import residual { Comparison, Condition, Facts, Operator, Rule, RuleSet, Store, Value }
+
+import ./model { Verdict, compared }
+
+const fields: List<Text> = ["a", "b", "c"]
+
+// The drawn numbers are 0 to 2, so these leave room for the three fields to stand in any order.
+const values: List<Value> =
+  List.filled_by(9, n => Value.number(n - 3)) + [:null, :text("p"), :text("q"), :text("r")]
+
+fn pick<T: Copy>(edit rng: Rng, choices: [T]) -> T { choices[rng.below(choices.size)] }
+
+fn limit(field: Text, operator: Operator, number: Int) -> Condition {
+  value: Value = if operator == :is_in {
+    :list([:number(number), :number(1)])
+  } else {
+    :number(number)
+  }
+
+  compared(:field(field), operator, :value(value))
+}
+
+// Limits two fields alike and ties them together, so that one limit may follow from the other.
+fn tied_limits(edit rng: Rng) -> List<Condition> {
+  var pair = copy fields
+  rng.shuffle(edit pair)
+  operator = pick(edit rng, Operator.all.filter(operator => operator != :contains))
+  tie = if operator == :is_in { Operator.equal } else { pick(edit rng, [operator, :equal]) }
+  number = rng.below(3)
+  [
+    limit(pair[0], operator, number),
+    compared(:field(pair[0]), tie, :field(pair[1])),
+    limit(pair[1], operator, pick(edit rng, [number, rng.below(3)])),
+  ]
+}
+
+// Each rule draws on the same few comparisons, so that some are needed by all that allow.
+fn rule_set(edit rng: Rng) -> RuleSet<Verdict> {
+  var pool = tied_limits(edit rng) + tied_limits(edit rng)[..rng.below(4)]
+  if rng.below(3) == 0 { pool[0] = :negated(pool[0]) }
+
+  var rules = List<Rule<Verdict>>()
+  for _ in 0..1 + rng.below(4) {
+    rng.shuffle(edit pool)
+    rules.push(match rng.below(4) {
+      0 => Rule { when: :negated(pool[0]), outcome: :deny }
+      1 => Rule { when: :all_of([pool[0], :any_of(pool[1..])]), outcome: :allow }
+      else => Rule { when: :all_of(pool[rng.below(2)..]), outcome: :allow }
+    })
+  }
+
+  RuleSet { rules, otherwise: if rng.below(4) == 0 { :allow } else { :deny } }
+}
+
+data Limit { field: Text, operator: Operator, value: Value, answer: Bool }
+
+fn Limit.admits(self, value: Value) -> Bool { model.passes(value, @operator, @value) == @answer }
+
+// An index doesn't serve `!=` or `not in`.
+fn as_limit(comparison: Comparison, answer: Bool) -> Limit? {
+  (:field(field), :value(value)) = (comparison.left, comparison.right) else return none
+  if not answer and comparison.operator is :equal | :is_in { return none }
+  Limit { field, operator: comparison.operator, value, answer }
+}
+
+// The limits that a condition sets on the way to having this answer.
+fn limits_in(condition: Condition, answer: Bool) -> List<Limit> {
+  match condition {
+    :constant(_) => []
+    :compare(comparison) => if as_limit(comparison, answer) is some(found) { [found] } else { [] }
+    :negated(inner) => limits_in(inner, not answer)
+    :all_of(parts) | :any_of(parts) => parts.flat_map(part => limits_in(part, answer))
+  }
+}
+
+// Whether a search by the field's index has to read the rows with this value.
+fn index_reads(condition: Condition, field: Text, value: Value) -> Bool {
+  match condition {
+    :constant(answer) => answer
+    :all_of(parts) => parts.all(part => index_reads(part, field, value))
+    :any_of(parts) => parts.any(part => index_reads(part, field, value))
+    else => limits_in(condition, true).all(found => found.field != field or found.admits(value))
+  }
+}
+
+test "an index sees each written limit that every fetched record meets" {
+  var rng = random.new(each(0..10))
+  records: List<Facts> = values.flat_map(a => values.flat_map(b => values.map(c => Map.of_pairs([
+    ("a", a),
+    ("b", b),
+    ("c", c),
+  ]))))
+  for _ in 0..100 {
+    rules = rule_set(edit rng)
+    store = Store { fields: fields[..pick(edit rng, [2, 3, 3])] }
+    in_store = rules.filter_for(:allow, Facts(), store).in_store
+    fetched = records.filter(record => in_store.holds(record))
+    for written in rules.rules.flat_map(rule => limits_in(rule.when, rule.outcome == :allow)) {
+      if fetched.is_empty() or not fetched.all(record => written.admits(record[written.field])) {
+        continue
+      }
+
+      beyond = values.filter(
+        value => index_reads(in_store, written.field, value) and not written.admits(value)
+      )
+      expect ("{rules}", written, beyond) == ("{rules}", written, [])
+    }
+  }
+}
