@@ -31,6 +31,8 @@
     outcome, apart from the limits that the README names.
 17. At the default effort, the time doesn't grow as a rule's choices multiplied by the length of a
     list that's mentioned once, or by another rule's choices.
+18. Where I compare a column with a value, and every qualifying row has to meet that comparison, the
+    column's index stays usable for it, in any order and whatever is said of other columns.
 
 ## Other rules that a user would notice
 - A fact is null, true or false, a whole number of 64 bits, a text, or a list of those. There are no
@@ -61,6 +63,12 @@
   search shows that they'd exclude nothing more. So with several hundred rules, a thousand choices
   or little `effort`, it can say everything twice. `afterward` may repeat what the store has checked
   in other words.
+- The store's part may end with comparisons that exclude nothing more, which are there for an index.
+  They count toward PostgreSQL's limits, and `condition_for` leaves them out. `!=` and `not in` are
+  never put back, since no index is promised for them.
+- Showing that every row has to meet a comparison can take exponential time. So rule 18 always holds
+  of one that's written on every way to the outcome, and of the others as far as a search of the
+  store's part can afford.
 - A record needs every field that's mentioned, even one that wouldn't change its answer.
 - A field's name is only a name: `doc.owner` isn't looked up inside `doc`.
 - Outcomes are compared by `==`. So no record gets the chosen outcome NaN, and a last rule that

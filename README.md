@@ -197,6 +197,9 @@ itself.
   uuids, and the ordering of a number or a time against a number, negated or not. For a list of
   times, it reads all that lie between the earliest and the latest. A GIN index serves `contains`
   with a value other than null.
+- **A comparison with a value that every row has to meet stays within its index's reach,** even if
+  it follows from what's said of other columns. That's so for any that's written on every way to the
+  outcome. One that's only implied on some ways is found by a search, as far as `effort` allows.
 
 ### With `intarray`
 
@@ -358,6 +361,8 @@ With no database:
 - Reading and writing text and JSON.
 - That joining your rules into one condition keeps each comparison that the store can run within its
   reach. A slip there would make the store return more records, and `afterward` would remove them.
+- That the store's part has the comparisons that an index needs. A slip there would make a query
+  slower, and change no rows.
 - How much smaller the result is. Where fields are only compared with numbers, tests of 100
   overlapping rules find no dead rule left. But the search for one stops after about 10,000
   comparisons a rule, which the last parameter, `effort`, changes. A comparison with a long list, or

@@ -4,6 +4,7 @@ import json { Json }
 import ./condition { Condition, Facts, MissingFact, add_fields }
 import ./fold { agrees }
 import ./knowledge { Knowledge, budget_for }
+import ./limits { add_limits }
 import ./search { Premises }
 import ./simplify { simplify }
 import ./store { Filter, Store, split }
@@ -219,13 +220,23 @@ pub fn RuleSet.filter_for(
   claim terminates
   claim never panics except ["deep recursion", "deep values"]
 
-  split(
-    @condition_for(wanted, known, effort),
-    @as_written(wanted, known),
-    store,
-    effort,
-    @rules.size,
-  )
+  written = @as_written(wanted, known)
+  filter = split(@condition_for(wanted, known, effort), written, store, effort, @rules.size)
+  Filter {
+    in_store: store.with_limits(filter.in_store, @limits_for(wanted, known), written, effort),
+    afterward: filter.afterward,
+  }
+}
+
+// The limits that the rules set on the way to an outcome, with the known facts filled in.
+fn RuleSet.limits_for(self, wanted: Outcome, known: Facts) -> Set<Condition> {
+  var limits = Set<Condition>()
+  for rule in @rules {
+    when = fold.fill_in(rule.when, known)
+    add_limits(edit limits, if rule.outcome == wanted { when } else { fold.opposite(when) })
+  }
+
+  limits
 }
 
 // The condition for an outcome with the known facts filled in, and nothing tightened.

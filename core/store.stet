@@ -4,6 +4,7 @@ import json { Json }
 import ./condition { Comparison, Condition, Facts, Operand }
 import ./fold { any_mentions, group_is_true }
 import ./knowledge { Knowledge, budget_for }
+import ./limits
 import ./search { Premises }
 import ./simplify { simplify }
 import ./value { Operator }
@@ -111,6 +112,37 @@ pub fn split(
     in_store: if store.can_run(tight) { tight } else { loose },
     afterward: fold.all_of(left_over),
   }
+}
+
+// Gives the store's part those of the written limits that its indexes need, though they exclude no
+// more records.
+pub fn Store.with_limits(
+  self,
+  in_store: Condition,
+  take written: Set<Condition>,
+  as_written: Condition,
+  effort: Size,
+) -> Condition {
+  claim every record: Facts {
+    if result.is_true(record) { in_store.is_true(record) }
+  }
+
+  claim every record: Facts {
+    if in_store.is_true(record) and @must_fetch(as_written, record) { result.is_true(record) }
+  }
+
+  claim every field: Text {
+    if result.mentions(field) { in_store.mentions(field) }
+  }
+
+  claim if in_store.is_normal() { result.is_normal() }
+  claim if @understands(in_store) { @understands(result) }
+
+  written.retain(limit => @can_run(limit))
+  lost = limits.lost(written, in_store, @loosened(as_written), effort)
+  if lost.is_empty() { return in_store }
+  fewest = limits.beside(in_store, lost)
+  fold.all_of([in_store, if @can_run(fewest) { fewest } else { fold.all_of(lost) }])
 }
 
 // Joins two conditions by "and", leaving out the second where it's seen to add nothing.

@@ -110,3 +110,33 @@ test "an index sees each written limit that every fetched record meets" {
     }
   }
 }
+
+fn query(allowed: [Text], known: Facts = Facts(), effort: Size = 10_000) -> Condition {
+  rules = allowed.map(when => Rule { when: residual.parse(when), outcome: true })
+  RuleSet { rules, otherwise: false }.filter_for(true, known, Store { fields }, effort).in_store
+}
+
+test "a limit that's written in every rule is kept with no effort, however many there are" {
+  allowed = List.filled_by(each(1, 1_000), n => "a > 5 and a > b and b > 5 and c == {n}")
+  expect not index_reads(query(allowed, effort: 0), "a", :number(5))
+}
+
+test "a limit is kept where one rule writes it and another implies it" {
+  expect "{query(["a > 5 and c == 1", "a > b and b > 5"])}"
+    == "((a > 5 and c == 1) or (a > b and b > 5)) and a > 5"
+}
+
+test "a long list is kept for both of two equal fields" {
+  known: Facts = Map.of_pairs([("ids", :list(List.filled_by(100_000, n => :number(n))))])
+  in_store = query(["a in ids and a == b and b in ids"], known)
+  expect not index_reads(in_store, each("a", "b"), :number(-1))
+}
+
+test "`contains` is kept beside a list that settles it, since its index is of another kind" {
+  expect "{query(["a contains 2 and a == [1, 2]"])}" == "a == [1, 2] and a contains 2"
+}
+
+test "only the tightest limits come back, and none that the field's others imply" {
+  expect "{query(["a > 1 and a > 5 and a > 3 and a > b and b > 5"])}" == "a > b and b > 5 and a > 5"
+  expect "{query(["a > 1 and a > 5 and a in [4, 6, 7]"], effort: each(0, 10_000))}" == "a in [6, 7]"
+}
