@@ -30,9 +30,9 @@ fn record_of(values: [Int]) -> Facts {
   Map.of_pairs(List.filled_by(values.size, at => (fields[at], :number(values[at]))))
 }
 
-fn in_time<T: Owned + Copy>(job: Str, call: fn() -> T) -> T {
+fn in_time<T: Owned + Copy>(job: Str, cpu: Duration, call: fn() -> T) -> T {
   started = Clock.monotonic()
-  made = tasks.isolated(limits: tasks.Limits { cpu: :total(5s) }, () => call()) catch stop {
+  made = tasks.isolated(limits: tasks.Limits { cpu: :total(cpu) }, () => call()) catch stop {
     Console.print("{job}: {stop}")
     fail Mismatch { job }
   }
@@ -43,9 +43,9 @@ fn in_time<T: Owned + Copy>(job: Str, call: fn() -> T) -> T {
 
 fn check(job: Str, rules: RuleSet<Bool>, passed: [List<Int>], refused: [List<Int>]) {
   known = ids(100_000)
-  remaining = in_time("{job}, as rules", () => rules.specialize(known))
-  single = in_time("{job}, as a condition", () => rules.condition_for(true, known))
-  filter = in_time("{job}, as a filter", () => rules.filter_for(true, known, Store { fields }))
+  remaining = in_time("{job}, as rules", 5s, () => rules.specialize(known))
+  single = in_time("{job}, as a condition", 5s, () => rules.condition_for(true, known))
+  filter = in_time("{job}, as a filter", 5s, () => rules.filter_for(true, known, Store { fields }))
   if filter.afterward != :constant(true) { fail Mismatch { job } }
   for values in passed + refused {
     record = record_of(values)
@@ -79,11 +79,12 @@ const choices: List<Text> = [
   "id == 1N0 or (id > N and team == N)",
 ]
 
+// The slowest takes about a second, and the limit leaves room for a slower machine.
 fn check_shape(job: Str, rules: RuleSet<Bool>) {
   known = ids(50_000)
   open = rules.fields().filter(field => not known.has(field))
   store = Store { fields: open.filter(field => field != "x").keys() }
-  filter = in_time(job, () => rules.filter_for(true, known, store))
+  filter = in_time(job, 12s, () => rules.filter_for(true, known, store))
   for value in [0, 7, 50_000] {
     var record = copy known
     for field in open { record[field] = :number(value) }
