@@ -2,6 +2,7 @@
 import random { Rng }
 import residual { Condition, Facts, Operand, Operator, Rule, RuleSet, Store, Value }
 
+import ./helpers { allowing, pick }
 import ./model { Verdict, compared }
 
 // Each is beside its nearest neighbor, or one that it could be mistaken for.
@@ -37,10 +38,6 @@ const others: List<Value> = [
 
 const edges = numbers + texts + others
 
-fn allowing(take when: Condition) -> RuleSet<Verdict> {
-  RuleSet { rules: [Rule { when, outcome: :allow }], otherwise: :deny }
-}
-
 test "a comparison gives the model's answer, whichever of its sides are known" {
   operator = each(Operator.all)
   is_known = each(["a", "b"][..0], ["a"][..], ["b"][..], ["a", "b"][..])
@@ -51,15 +48,13 @@ test "a comparison gives the model's answer, whichever of its sides are known" {
       known.retain((field, _) => is_known.has(field))
       rest.retain((field, _) => not is_known.has(field))
       passes = model.passes(left, operator, right)
-      expect rules.condition_for(:allow, known).holds(rest) == passes
-      expect rules.condition_for(:deny, known).holds(rest) != passes
+      expect rules.condition_for("allow", known).holds(rest) == passes
+      expect rules.condition_for("deny", known).holds(rest) != passes
     }
   }
 }
 
 const fields: List<Text> = ["a", "b", "c", "d", "größe"]
-
-fn pick<T: Copy>(edit rng: Rng, choices: [T]) -> T { choices[rng.below(choices.size)] }
 
 fn flip(edit rng: Rng) -> Bool { rng.below(2) == 0 }
 

@@ -3,6 +3,7 @@
 import random { Rng }
 import residual { Comparison, Condition, Facts, Operator, Rule, RuleSet, Store, Value }
 
+import ./helpers { pick }
 import ./model { Verdict, compared }
 
 const fields: List<Text> = ["a", "b", "c"]
@@ -10,8 +11,6 @@ const fields: List<Text> = ["a", "b", "c"]
 // The drawn numbers are 0 to 2, so these leave room for the three fields to stand in any order.
 const values: List<Value> =
   List.filled_by(9, n => Value.number(n - 3)) + [:null, :text("p"), :text("q"), :text("r")]
-
-fn pick<T: Copy>(edit rng: Rng, choices: [T]) -> T { choices[rng.below(choices.size)] }
 
 fn limit(field: Text, operator: Operator, number: Int) -> Condition {
   value: Value = if operator == :is_in {

@@ -2,9 +2,8 @@
 import random { Rng }
 import residual { Facts, Operator, RuleSet, Store }
 
+import ./helpers { pick }
 import ./model { Constant, Field, Sketch, Small, Verdict }
-
-fn pick<T: Copy>(edit rng: Rng, choices: [T]) -> T { choices[rng.below(choices.size)] }
 
 fn small(edit rng: Rng) -> Small { rng.below(4) }
 

@@ -6,7 +6,8 @@ import residual/postgres { Column, SqlFilter, Table }
 import server/db
 import server/test_db
 
-import ./database { allowing, create_english }
+import ./database { create_english }
+import ./helpers { allowing }
 import ./model { compared }
 
 const create_documents = db.step(
@@ -50,7 +51,7 @@ fn ids_of(filter: SqlFilter<Documents>, after: Int = 0) -> List<Int> {
 }
 
 fn allowed(condition: Str, known: Facts = Facts()) -> List<Int> {
-  filter = documents().filter_for(allowing(condition), "allow", known)
+  filter = documents().filter_for(allowing(parse(condition)), "allow", known)
   expect filter.afterward == :constant(true)
   ids_of(filter)
 }
@@ -108,7 +109,7 @@ test "texts are compared by their bytes" {
 test "a fact is sent apart from the SQL" {
   team = "x' or '1'='1"
   known: Facts = Map.of_pairs([("user.team", :text(team))])
-  filter = documents().filter_for(allowing("team == user.team"), "allow", known)
+  filter = documents().filter_for(allowing(parse("team == user.team")), "allow", known)
   expect ids_of(filter) == [6]
   expect filter.sql.untyped.with_placeholders() == "(team = $1)"
   expect filter.sql.untyped.values() == [:text(team)]
@@ -148,8 +149,7 @@ fn is_level(n: Int, level: Int) -> Condition {
 }
 
 fn filter_of(when: Condition, table: Table<Documents>) -> SqlFilter<Documents> {
-  rules = RuleSet { rules: [Rule { when, outcome: true }], otherwise: false }
-  table.filter_for(rules, true, Facts(), effort: 0)
+  table.filter_for(allowing(when), "allow", Facts(), effort: 0)
 }
 
 fn wide(count: Size) -> SqlFilter<Documents> {

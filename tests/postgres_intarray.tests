@@ -1,12 +1,13 @@
 // Filters that are run in a database with the extension `intarray`, which has an `@>` of its own.
 import fake_net
 import net { Net }
-import residual { Facts }
+import residual { Facts, parse }
 import residual/postgres { Table }
 import server/db
 import server/test_db
 
-import ./database { allowing, whole_scans }
+import ./database { connect_and_find }
+import ./helpers { allowing }
 
 const create_samples = db.step(
   "samples",
@@ -29,16 +30,8 @@ with fake_net.Network = test_db.network(),
 
 type Documents {}
 
-// Also returns whether the whole table was scanned.
-fn find(table: Table<Documents>, condition: Str) -> (List<Int>, Bool) {
-  filter = table.filter_for(allowing(condition), "allow", Facts())
-  test_db.connect(connection => with db.Pool = db.new_pool(), db.Db = connection {
-    db.snapshot(tx => {
-      before = whole_scans(edit tx)
-      ids = tx.all<Int>("select id from document where {filter.sql}").sorted()
-      (ids, whole_scans(edit tx) > before)
-    })
-  })
+fn allowed(table: Table<Documents>, condition: Str) -> (List<Int>, Bool) {
+  connect_and_find(table.filter_for(allowing(parse(condition)), "allow", Facts()))
 }
 
 test "an array's item is found by a plain GIN index, even beside a null" {
@@ -47,11 +40,11 @@ test "an array's item is found by a plain GIN index, even beside a null" {
     ("ii", :integer_array_with_intarray("ii")),
     ("ss", :smallint_array_with_intarray("ss")),
   ])
-  expect find(table, "ii contains 7") == ([7], false)
-  expect find(table, "ii contains 5") == ([5], false)
-  expect find(table, "ss contains 5") == ([5], false)
-  expect find(table, "ii contains null").0 == [5]
-  expect find(table, "not (ii contains 7)").0
+  expect allowed(table, "ii contains 7") == ([7], false)
+  expect allowed(table, "ii contains 5") == ([5], false)
+  expect allowed(table, "ss contains 5") == ([5], false)
+  expect allowed(table, "ii contains null").0 == [5]
+  expect allowed(table, "not (ii contains 7)").0
     == List.filled_by(100_000, n => n + 1).filter(id => id != 7)
 }
 
@@ -61,6 +54,6 @@ test "an array that's read as bigints gives the same rows, by an index on that e
     ("ii", :bigint_array("ii::bigint[]")),
     ("ss", :bigint_array("ss::bigint[]")),
   ])
-  expect find(table, "ii contains 7") == ([7], false)
-  expect find(table, "ii contains 5 and ii contains null and ss contains 5").0 == [5]
+  expect allowed(table, "ii contains 7") == ([7], false)
+  expect allowed(table, "ii contains 5 and ii contains null and ss contains 5").0 == [5]
 }

@@ -6,7 +6,8 @@ import residual/postgres { SqlFilter, Table }
 import server/db
 import server/test_db
 
-import ./database { allowing, create_english, whole_scans, zones }
+import ./database { create_english, find, zones }
+import ./helpers { allowing }
 
 const create_documents = db.step(
   "documents",
@@ -63,16 +64,10 @@ fn documents() -> Table<Documents> {
   ])
 }
 
-fn ids_of(edit tx: db.Tx, filter: SqlFilter<Documents>) -> List<Int> {
-  tx.all<Int>("select id from document d where {filter.sql}").sorted()
-}
+const at_now: Facts = Map.of_pairs([("now", :number(1_800_000_000))])
 
-// Also returns whether the whole table was scanned.
-fn find(edit tx: db.Tx, condition: Str) -> (List<Int>, Bool) {
-  before = whole_scans(edit tx)
-  known: Facts = Map.of_pairs([("now", :number(1_800_000_000))])
-  ids = ids_of(edit tx, documents().filter_for(allowing(condition), "allow", known))
-  (ids, whole_scans(edit tx) > before)
+fn filter_of(condition: Str, known: Facts = at_now) -> SqlFilter<Documents> {
+  documents().filter_for(allowing(parse(condition)), "allow", known)
 }
 
 const key_7 = `"00000000-0000-0000-0000-000000000007"`
@@ -105,11 +100,11 @@ test "equality, lists, limits on numbers and items of arrays are found by their 
   test_db.connect(connection => with db.Pool = db.new_pool(), db.Db = connection {
     db.snapshot(tx => {
       for (condition, ids) in cases {
-        expect (condition, find(edit tx, condition)) == (condition, (ids, false))
+        expect (condition, find(edit tx, filter_of(condition))) == (condition, (ids, false))
       }
 
       // No index helps here, which shows that a whole scan is noticed.
-      expect find(edit tx, "owner == level") == ([], true)
+      expect find(edit tx, filter_of("owner == level")) == ([], true)
     })
   })
 }
@@ -136,7 +131,7 @@ test "limits on times, equality and lists are found by their indexes, in any zon
       for zone in zones + zones + zones {
         _ = tx.all<Text>("select set_config('timezone', {zone}, true)")
         for (condition, ids) in cases {
-          expect (condition, find(edit tx, condition)) == (condition, (ids, false))
+          expect (condition, find(edit tx, filter_of(condition))) == (condition, (ids, false))
         }
       }
     })
@@ -169,7 +164,7 @@ test "a filter from 1,000 rules runs" {
     db.snapshot(tx => {
       // As the README says, PostgreSQL would otherwise spend minutes on compiling the condition.
       _ = tx.all<Text>("select set_config('jit', 'off', true)")
-      Set.of(ids_of(edit tx, filter))
+      Set.of(find(edit tx, filter).0)
     })
   })
 
@@ -194,8 +189,8 @@ test "a filter with long lists stays planned for its own values, however often i
   test_db.connect(connection => with db.Pool = db.new_pool(), db.Db = connection {
     db.snapshot(tx => {
       for (condition, ids) in cases {
-        filter = documents().filter_for(allowing(condition), "allow", known)
-        for _ in 0..8 { expect ids_of(edit tx, filter) == ids }
+        filter = filter_of(condition, known)
+        for _ in 0..8 { expect find(edit tx, filter).0 == ids }
       }
 
       shared_plans =

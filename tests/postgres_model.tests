@@ -10,6 +10,7 @@ import server/db
 import server/test_db
 
 import ./database { create_english, zones }
+import ./helpers { allowing, pick }
 import ./model { Verdict, compared }
 
 // The two sides have different collations, which PostgreSQL refuses to mix.
@@ -215,8 +216,7 @@ fn check_comparisons(
         for operator in Operator.all {
           plain = compared(:field(field), operator, other)
           for when in [plain, :negated(plain)] {
-            rules = RuleSet { rules: [Rule { when, outcome: true }], otherwise: false }
-            found = ids_of(table.filter_for(rules, true, Facts()), zone)
+            found = ids_of(table.filter_for(allowing(when), "allow", Facts()), zone)
             expected = ids_where(records, record => model.is_met(when, Facts(), record))
             expect ("{when}", found) == ("{when}", expected)
           }
@@ -309,8 +309,6 @@ test "a description that's not exact, but is accepted, finds the model's rows" {
   values: List<Operand> = operands().map(value => :value(value))
   check_comparisons(fields, columns + values, rows(), "Asia/Tokyo", loose)
 }
-
-fn pick<T: Copy>(edit rng: Rng, choices: [T]) -> T { choices[rng.below(choices.size)] }
 
 fn drawn_condition(edit rng: Rng, fields: [Text], depth: Int) -> Condition {
   if depth == 0 or rng.below(3) == 0 {

@@ -6,7 +6,8 @@ import residual/postgres { Table }
 import server/db
 import server/test_db
 
-import ./database { allowing, whole_scans }
+import ./database { connect_and_find }
+import ./helpers { allowing }
 
 const create_documents = db.step(
   "documents",
@@ -28,18 +29,7 @@ with fake_net.Network = test_db.network(),
 
 type Documents {}
 
-// Also returns whether the whole table was scanned.
-fn find(table: Table<Documents>, rules: RuleSet<Text>) -> (List<Int>, Bool) {
-  known: Facts = Map.of_pairs([("now", :number(1_800_000_000))])
-  filter = table.filter_for(rules, "allow", known)
-  test_db.connect(connection => with db.Pool = db.new_pool(), db.Db = connection {
-    db.snapshot(tx => {
-      before = whole_scans(edit tx)
-      ids = tx.all<Int>("select id from document where {filter.sql}").sorted()
-      (ids, whole_scans(edit tx) > before)
-    })
-  })
-}
+const known: Facts = Map.of_pairs([("now", :number(1_800_000_000))])
 
 fn in_every_order(a: Str, b: Str, c: Str) -> List<Text> {
   [[a, b, c], [a, c, b], [b, a, c], [b, c, a], [c, a, b], [c, b, a]].map(
@@ -52,7 +42,8 @@ test "a limit on a time reaches its index, though it follows from a limit on ano
   table =
     Table<Documents>.new([("created", :timestamptz("created")), ("expires", :timestamp("expires"))])
   for condition in in_every_order("expires > now", "expires > created", "created > now") {
-    expect (condition, find(table, allowing(condition))) == (condition, ([1, 2, 3], false))
+    filter = table.filter_for(allowing(parse(condition)), "allow", known)
+    expect (condition, connect_and_find(filter)) == (condition, ([1, 2, 3], false))
   }
 
   rules = RuleSet<Text> {
@@ -64,7 +55,7 @@ test "a limit on a time reaches its index, though it follows from a limit on ano
     otherwise: "deny",
   }
 
-  expect find(table, rules) == ([1, 2, 3], false)
+  expect connect_and_find(table.filter_for(rules, "allow", known)) == ([1, 2, 3], false)
 }
 
 test "a list for each of two equal columns reaches whichever has the index" {
@@ -72,7 +63,8 @@ test "a list for each of two equal columns reaches whichever has the index" {
   for (with_index, without) in [("a", "b"), ("b", "a")] {
     table = Table<Documents>.new([(with_index, :bigint("indexed")), (without, :bigint("plain"))])
     for condition in in_every_order("a in [7, 8]", "a == b", "b in [7, 8]") {
-      expect (condition, find(table, allowing(condition))) == (condition, ([7, 8], false))
+      filter = table.filter_for(allowing(parse(condition)), "allow", known)
+      expect (condition, connect_and_find(filter)) == (condition, ([7, 8], false))
     }
   }
 }

@@ -6,7 +6,8 @@ import residual/postgres { Column, SqlFilter, Table }
 import server/db
 import server/test_db
 
-import ./database { allowing, zones }
+import ./database { zones }
+import ./helpers { allowing }
 
 const create_documents = db.step(
   "documents",
@@ -54,7 +55,7 @@ fn ids_of(rules: RuleSet<Text>, outcome: Text) -> List<Int> {
   found[0]
 }
 
-fn allowed(condition: Str) -> List<Int> { ids_of(allowing(condition), "allow") }
+fn allowed(condition: Str) -> List<Int> { ids_of(allowing(parse(condition)), "allow") }
 
 test "the database finds the rows of each outcome, for rules about times" {
   rules = RuleSet<Text> {
@@ -98,7 +99,7 @@ test "a time is no text" {
 fn wide(count: Size, test: Str) -> SqlFilter<Documents> {
   fields = List.filled_by(count, n => ("f{n}", Column<Documents>.timestamp("expires")))
   when = fields.map(field => "{field.0} {test}").join(" or ")
-  Table.new(fields).filter_for(allowing(when), "allow", known, effort: 0)
+  Table.new(fields).filter_for(allowing(parse(when)), "allow", known, effort: 0)
 }
 
 test "equality counts as two comparisons and a list as three, and the most that are allowed run" {

@@ -4,6 +4,7 @@
 import random { Rng }
 import residual { Comparison, Condition, Facts, Operand, Operator, Rule, RuleSet, Store, Value }
 
+import ./helpers { pick }
 import ./model { Verdict, compared }
 
 // A record as the store sees it, with the facts that were known when the filter was made.
@@ -54,8 +55,6 @@ fn View.can_ask(self, comparison: Comparison, answer: Bool) -> Bool {
 fn View.open_field(self, operand: Operand) -> Text? {
   if operand is :field(name) and not @known.has(name) { name } else { none }
 }
-
-fn pick<T: Copy>(edit rng: Rng, choices: [T]) -> T { choices[rng.below(choices.size)] }
 
 fn is_likely(edit rng: Rng) -> Bool { rng.below(4) > 0 }
 
