@@ -5,7 +5,7 @@ import json
 import residual { Condition, Facts, Rule, RuleSet, Store, Value, parse }
 import tasks
 
-data Mismatch { job: Text }
+import ./helpers { Mismatch, nested }
 
 // The longest of these texts that `is_accepted` lets in. There has to be a limit to find.
 fn deepest(job: Str, text_at: fn(Size) -> Text, is_accepted: fn(Str) -> Bool) -> Text {
@@ -24,11 +24,7 @@ fn can_parse(text: Str) -> Bool {
   true
 }
 
-// Each level has fields of its own, so that none can be folded away.
-fn groups_text(depth: Size) -> Text {
-  List.filled_by(depth, n => "a{n} == 1 or b{n} == 1 and (").join("") + "c == k" + ")".repeat(depth)
-}
-
+// As in `nested`, each level has fields of its own.
 fn groups_json(depth: Size) -> Text {
   levels = List.filled_by(depth, n => {
     (kind, field) = if n % 2 == 0 { ("all_of", "b{n}") } else { ("any_of", "a{n}") }
@@ -78,7 +74,8 @@ fn check_all() {
     )
   )
 
-  check("groups in text", parse(deepest("groups in text", groups_text, can_parse)), list)
+  groups = deepest("groups in text", depth => nested("c == k", depth), can_parse)
+  check("groups in text", parse(groups), list)
 
   sent =
     deepest("groups in JSON", groups_json, text => json.try_decode<Condition>(text) is not none)

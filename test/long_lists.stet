@@ -1,9 +1,8 @@
 // A fact can be a long list, such as the ids that a user may see. The work for each rule has to
 // stay within its effort and a few passes over that list.
 import residual { Facts, Rule, RuleSet, parse }
-import tasks
 
-data Mismatch { job: Text }
+import ./helpers { Mismatch, in_time, nested }
 
 // `later` makes the conditions of the rules that follow the opening one. `cpu` should be about ten
 // times what the job takes, to leave room for a slower machine.
@@ -18,14 +17,7 @@ fn check(opening: Str, later: fn(Int) -> Text, rule_count: Size, list_size: Size
     otherwise: -1,
   }
 
-  limits = tasks.Limits { cpu: :total(cpu), memory: 600 << 20 }
-  started = Clock.monotonic()
-  remaining = tasks.isolated(limits: limits, () => rules.specialize(known)) catch stop {
-    Console.print("{job}: {stop}")
-    fail Mismatch { job }
-  }
-
-  Console.print("{job}: {remaining.rules.size} rules remain, in {Clock.monotonic() - started}")
+  remaining = in_time(job, cpu, () => rules.specialize(known), memory: 600 << 20)
   for value in 0..4 {
     var record = copy known
     for field in rules.fields() { _ = record.get_or_insert(field, :number(value)) }
@@ -44,10 +36,6 @@ fn check_written_lists() {
       }
     }
   }
-}
-
-fn nested(depth: Size) -> Text {
-  List.filled_by(depth, n => "a{n} == 1 or b{n} == 1 and (").join("") + "id > 7" + ")".repeat(depth)
 }
 
 // The ways to bring in a list: as all that's allowed, as what's excluded, inside a choice, and for
@@ -79,6 +67,6 @@ fn main() {
 
   check("id not in ids or id != owner", n => "f{n} == 1 and g{n} == 1", 100, 100_000, 40s)
   check("banned == 1", n => "id in ids and a == {n} and f{n} == 1", 1_000, 1_000, 22s)
-  check("id not in ids", _ => nested(190), 1, 100_000, 5s)
+  check("id not in ids", _ => nested("id > 7", 190), 1, 100_000, 5s)
   check_written_lists()
 }

@@ -3,7 +3,7 @@
 import random
 import residual { Facts, Rule, RuleSet, Store, Value, parse }
 
-data Mismatch { job: Text }
+import ./helpers { Mismatch }
 
 const records = 1_000_000
 

@@ -1,9 +1,8 @@
 // A rule can have thousands of choices, and as much can be known of one field, from a long list or
 // from another wide rule. The time mustn't grow as one of those sizes multiplied by the other.
 import residual { Facts, Rule, RuleSet, Store, parse }
-import tasks
 
-data Mismatch { job: Text }
+import ./helpers { Mismatch, in_time }
 
 // N stands for each of the first `count` multiples of `step`.
 fn wide(part: Str, joiner: Str, count: Size, step: Int = 1) -> Text {
@@ -28,17 +27,6 @@ const fields: List<Text> = ["id", "parent", "team"]
 
 fn record_of(values: [Int]) -> Facts {
   Map.of_pairs(List.filled_by(values.size, at => (fields[at], :number(values[at]))))
-}
-
-fn in_time<T: Owned + Copy>(job: Str, cpu: Duration, call: fn() -> T) -> T {
-  started = Clock.monotonic()
-  made = tasks.isolated(limits: tasks.Limits { cpu: :total(cpu) }, () => call()) catch stop {
-    Console.print("{job}: {stop}")
-    fail Mismatch { job }
-  }
-
-  Console.print("{job}: {Clock.monotonic() - started}")
-  made
 }
 
 fn check(job: Str, rules: RuleSet<Bool>, passed: [List<Int>], refused: [List<Int>]) {
