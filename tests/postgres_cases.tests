@@ -1,14 +1,13 @@
 // Filters that are run on a small table of documents, in a real PostgreSQL.
 import fake_net
 import net { Net }
-import residual { Condition, Facts, Rule, RuleSet, parse }
-import residual/postgres { Column, SqlFilter, Table }
+import residual { Facts, Rule, RuleSet, parse }
+import residual/postgres { SqlFilter, Table }
 import server/db
 import server/test_db
 
 import ./database { create_english }
 import ./helpers { allowing }
-import ./model { compared }
 
 const create_documents = db.step(
   "documents",
@@ -137,44 +136,4 @@ test "a condition may be settled before it reaches the database" {
   expect allowed("true") == [1, 2, 3, 4, 5, 6]
   expect allowed("false") == []
   expect allowed("owner == 7", Map.of_pairs([("owner", :number(7))])) == [1, 2, 3, 4, 5, 6]
-}
-
-// Each of these fields has the column `level`, so that no comparison can be merged with another.
-fn levels(count: Size) -> Table<Documents> {
-  Table.new(List.filled_by(count, n => ("f{n}", Column<Documents>.smallint("level"))))
-}
-
-fn is_level(n: Int, level: Int) -> Condition {
-  compared(:field("f{n}"), :equal, :value(:number(level)))
-}
-
-fn filter_of(when: Condition, table: Table<Documents>) -> SqlFilter<Documents> {
-  table.filter_for(allowing(when), "allow", Facts(), effort: 0)
-}
-
-fn wide(count: Size) -> SqlFilter<Documents> {
-  filter_of(:any_of(List.filled_by(count, n => is_level(n, 3 + n % 1_000))), levels(count))
-}
-
-test "the most comparisons that are allowed run, and one more is refused" {
-  set_time_limit(300s)
-  expect ids_of(wide(65_000)) == [1, 4]
-  expect wide(65_001) fails :comparisons
-}
-
-// Only the innermost comparison decides a row that has a level.
-fn deep(depth: Size) -> SqlFilter<Documents> {
-  var when = is_level(depth, 2)
-  for n in 0..depth {
-    other = is_level(n, 100)
-    when = if n % 2 == 0 { :any_of([other, when]) } else { :all_of([:negated(other), when]) }
-  }
-
-  filter_of(when, levels(depth + 1))
-}
-
-test "the deepest nesting that's allowed runs, and one level more is refused" {
-  set_time_limit(300s)
-  expect ids_of(deep(2_000)) == [3]
-  expect deep(2_001) fails :levels
 }

@@ -9,8 +9,8 @@ import server/test_db
 import ./database { connect_and_find }
 import ./helpers { allowing }
 
-const create_samples = db.step(
-  "samples",
+const create_documents = db.step(
+  "documents",
   """
     create extension intarray;
     create table document (id bigint primary key, ii integer[], ss smallint[]);
@@ -26,7 +26,7 @@ const create_samples = db.step(
 
 with fake_net.Network = test_db.network(),
   Net = fake_net.FakeNet {},
-  test_db.TestDb = test_db.new([create_samples])
+  test_db.TestDb = test_db.new([create_documents])
 
 type Documents {}
 

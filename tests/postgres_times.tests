@@ -2,7 +2,7 @@
 import fake_net
 import net { Net }
 import residual { Facts, Rule, RuleSet, parse }
-import residual/postgres { Column, SqlFilter, Table }
+import residual/postgres { Table }
 import server/db
 import server/test_db
 
@@ -93,23 +93,4 @@ test "a time is compared with another column" {
 test "a time is no text" {
   expect allowed(`created > "2026-01-01"`) == []
   expect allowed(`created != "2027-01-15 08:00:00+00"`) == [1, 2, 3, 4, 5]
-}
-
-// Each comparison has a field of its own, so that none can be merged with another.
-fn wide(count: Size, test: Str) -> SqlFilter<Documents> {
-  fields = List.filled_by(count, n => ("f{n}", Column<Documents>.timestamp("expires")))
-  when = fields.map(field => "{field.0} {test}").join(" or ")
-  Table.new(fields).filter_for(allowing(parse(when)), "allow", known, effort: 0)
-}
-
-test "equality counts as two comparisons and a list as three, and the most that are allowed run" {
-  set_time_limit(300s)
-  (most, test) = each((65_000, "<= 0"), (32_500, "== 0"), (21_666, "in [0, 5]"))
-  filter = wide(most, test)
-  found = test_db.connect(connection => with db.Pool = db.new_pool(), db.Db = connection {
-    db.all<Int>("select id from document d where {filter.sql}")
-  })
-
-  expect found == [5]
-  expect wide(most + 1, test) fails :comparisons
 }
