@@ -180,3 +180,14 @@ test "a NaN or a negative zero can be an outcome" {
   zeros = RuleSet<F64> { rules: [Rule { ..rule, outcome: -0.0 }], otherwise: 0.0 }
   expect zeros.specialize(Facts()).rules.is_empty()
 }
+
+fn in_store(when: Str, known: Str) -> Text {
+  rules = rule_set("{when} => allow; else => deny")
+  "{rules.filter_for("allow", facts(known), Store { fields: ["owner"] }).in_store}"
+}
+
+test "a user whose id is null owns the records with no owner, unless the rule excludes those" {
+  expect in_store("owner == user.id", "user.id == null") == "owner == null"
+  expect in_store("owner == user.id and owner != null", "user.id == null") == "false"
+  expect in_store("owner == user.id and owner != null", "user.id == 7") == "owner == 7"
+}

@@ -1,9 +1,9 @@
 // An index only sees the comparisons of its own column with values. So where the store's part holds
 // a column within a limit that the rules wrote, those comparisons alone have to hold it there.
 import random { Rng }
-import residual { Comparison, Condition, Facts, Operator, Rule, RuleSet, Store, Value }
+import residual { Comparison, Condition, Facts, Operator, Rule, RuleSet, Store, Value, parse }
 
-import ./helpers { pick }
+import ./helpers { allowing, pick }
 import ./model { Verdict, compared }
 
 const fields: List<Text> = ["a", "b", "c"]
@@ -111,7 +111,7 @@ test "an index sees each written limit that every fetched record meets" {
 }
 
 fn query(allowed: [Text], known: Facts = Facts(), effort: Size = 10_000) -> Condition {
-  rules = allowed.map(when => Rule { when: residual.parse(when), outcome: true })
+  rules = allowed.map(when => Rule { when: parse(when), outcome: true })
   RuleSet { rules, otherwise: false }.filter_for(true, known, Store { fields }, effort).in_store
 }
 
@@ -138,4 +138,42 @@ test "`contains` is kept beside a list that settles it, since its index is of an
 test "only the tightest limits come back, and none that the field's others imply" {
   expect "{query(["a > 1 and a > 5 and a > 3 and a > b and b > 5"])}" == "a > b and b > 5 and a > 5"
   expect "{query(["a > 1 and a > 5 and a in [4, 6, 7]"], effort: each(0, 10_000))}" == "a in [6, 7]"
+}
+
+const table_ab = Store { fields: ["a", "b"] }
+
+fn parts(rules: RuleSet<Text>, store: Store = table_ab) -> (Text, Text) {
+  filter = rules.filter_for("allow", Facts(), store)
+  ("{filter.in_store}", "{filter.afterward}")
+}
+
+test "a comparison comes back in the store's part, but not in the single condition" {
+  rules = allowing(parse(`a >= "m" and a >= b and b >= "m"`))
+  expect "{rules.condition_for("allow", Facts())}" == `a >= b and b >= "m"`
+  expect parts(rules) == (`a >= b and b >= "m" and a >= "m"`, "true")
+}
+
+test "a denial's comparison comes back negated, if the store can negate" {
+  rules = RuleSet<Text> {
+    rules: [
+      Rule { when: parse("x == true"), outcome: "deny" },
+      Rule { when: parse("a <= 5"), outcome: "deny" },
+      Rule { when: parse("a > b and b > 5"), outcome: "allow" },
+    ],
+    otherwise: "deny",
+  }
+
+  expect parts(rules) == ("a > b and b > 5 and not (a <= 5)", "x != true")
+  expect parts(rules, Store { ..table_ab, can_negate: false }) == ("a > b and b > 5", "x != true")
+}
+
+test "a comparison only comes back if the store has its operator" {
+  rules = allowing(parse("a >= 5 and a > b and b > 5"))
+  operators = Operator.all.filter(operator => operator != :at_least)
+  expect parts(rules) == ("a > b and b > 5 and a >= 5", "true")
+  expect parts(rules, Store { ..table_ab, operators }) == ("a > b and b > 5", "true")
+}
+
+test "`!=` doesn't come back, since no index is promised for it" {
+  expect parts(allowing(parse("a != 3 and a > b and b > 5"))) == ("a > b and b > 5", "true")
 }

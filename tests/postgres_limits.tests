@@ -24,9 +24,18 @@ const create_documents = db.step(
     """,
 )
 
+const create_samples = db.step(
+  "samples",
+  """
+    create table sample (id bigint primary key, t timestamp, s smallint);
+    insert into sample values (1, '1970-01-01 00:00:02.5', null), (2, '1970-01-01 00:00:03', 7);
+    analyze sample
+    """,
+)
+
 with fake_net.Network = test_db.network(),
   Net = fake_net.FakeNet {},
-  test_db.TestDb = test_db.new([create_documents])
+  test_db.TestDb = test_db.new([create_documents, create_samples])
 
 type Documents {}
 
@@ -89,4 +98,30 @@ test "the deepest nesting that's allowed runs, and one level more is refused" {
   set_time_limit(300s)
   expect ids_of(deep(2_000)) == [3]
   expect deep(2_001) fails :levels
+}
+
+type Samples {}
+
+// The rows that meet an "or" of 30,000 comparisons of `t`, which send two values each, and then
+// `count` comparisons of `s`.
+fn after_times(count: Size, choice: fn(Int) -> Text) -> List<Int> {
+  choices = List.filled_by(30_000, n => "t == {2 * n}") + List.filled_by(count, n => choice(n))
+  samples = Table<Samples>.new([("t", :timestamp("t")), ("s", :smallint("s"))])
+  filter = samples.filter_for(allowing(parse(choices.join(" or "))), "allow", Facts())
+  test_db.connect(connection => with db.Pool = db.new_pool(), db.Db = connection {
+    db.all<Int>("select id from sample where {filter.sql} order by id")
+  })
+}
+
+test "one value too many is refused, though there are far fewer comparisons" {
+  set_time_limit(300s)
+  expect after_times(5_000, n => "s == {n}") == [1, 2]
+  expect after_times(5_001, n => "s == {n}") fails :comparisons
+}
+
+// A smallint is never a text, so these comparisons of `s` send nothing.
+test "one comparison too many is refused, though fewer values are sent" {
+  set_time_limit(300s)
+  expect after_times(35_000, n => "s == \"t{n}\"") == [1]
+  expect after_times(35_001, n => "s == \"t{n}\"") fails :comparisons
 }

@@ -22,3 +22,10 @@ test "a rule set reads back" (rules: RuleSet<Int>) {
 test "a filter reads back" (filter: Filter) {
   expect json.decode<Filter>(json.encode_deep(filter)) == filter
 }
+
+test "a strict reading refuses a rule with a name that it doesn't know" {
+  unless = `"unless":{"constant":true},`
+  sent = `{"rules":[{"when":{"constant":true},` + unless + `"outcome":"allow"}],"otherwise":"deny"}`
+  expect json.decode_strict<RuleSet<Text>>(sent) fails _
+  expect json.decode_strict<RuleSet<Text>>(sent.replace(unless, "")) succeeds
+}
