@@ -1,7 +1,6 @@
 // What can be taken for granted about a record at some point in a rule set, because of the rules
 // that didn't match and the comparisons nearby. It may forget things, but is never wrong.
 import ./condition { Comparison, Condition, Facts, Operand, value_of }
-import ./fold
 import ./range { Range, Shared }
 import ./standing { Standing, limits_on_right, standing_of }
 import ./value { Operator, Value }
@@ -252,7 +251,7 @@ fn Knowledge.narrow(edit self, field: Text, limits: Range) {
   if held.range().shared_with(range.everything) == :nothing { @is_contradictory = true }
 }
 
-fn Knowledge.range_of(self, field: Text) -> read Range {
+pub fn Knowledge.range_of(self, field: Text) -> read Range {
   claim every record: Facts {
     if @fits(record) { result.has(value_of(record, field)) }
   }
@@ -368,7 +367,7 @@ fn Knowledge.forget_items(edit self, field: Text) {
 }
 
 // The values of a field for which a comparison with a constant would give this answer.
-fn Knowledge.passing(
+pub fn Knowledge.passing(
   self,
   field: Text,
   operator: Operator,
@@ -410,108 +409,4 @@ pub fn Knowledge.answer_to(self, comparison: Comparison) -> Bool? {
   }
 
   @answers.get(comparison)
-}
-
-// Whether what's known shows a condition to be false by its comparisons one at a time. That takes
-// no copies and no cases, and each comparison is paid for from the budget.
-pub fn Knowledge.plainly_rules_out(self, condition: Condition, edit budget: Int) -> Bool {
-  claim every record: Facts {
-    if result and @fits(record) { not condition.is_true(record) }
-  }
-
-  match condition {
-    :compare(comparison) | :negated(:compare(comparison)) => {
-      if budget <= 0 { return false }
-      budget -= cost_to_copy(condition)
-      @is_quick(comparison) and @answer_to(comparison) == some(condition is :negated(_))
-    }
-    :all_of(parts) => {
-      for part in parts {
-        if budget <= 0 { break }
-        if @plainly_rules_out(part, edit budget) { return true }
-      }
-
-      false
-    }
-    :any_of(parts) => {
-      for part in parts {
-        if not @plainly_rules_out(part, edit budget) { return false }
-      }
-
-      true
-    }
-    :constant(_) | :negated(_) => condition == :constant(false)
-  }
-}
-
-// Replaces a field that can only have one value by that value.
-fn Knowledge.resolved(self, operand: Operand) -> Operand {
-  claim result == operand or result is :value(_)
-  claim every record: Facts {
-    if @fits(record) { result.value_in(record) == operand.value_in(record) }
-  }
-
-  :field(field) = operand else return operand
-  if @range_of(field).shared_with(range.everything) is :only(value) {
-    :value(value)
-  } else {
-    operand
-  }
-}
-
-// The simplest way to say that a comparison has this answer, given what's known.
-pub fn Knowledge.tighten(self, comparison: Comparison, answer: Bool) -> Condition {
-  claim every record: Facts {
-    if @fits(record) {
-      result.is_true(record) == (comparison.is_true(record) == answer)
-    }
-  }
-
-  claim every field: Text {
-    if result.mentions(field) { comparison.mentions(field) }
-  }
-
-  claim result.is_normal()
-
-  if @answer_to(comparison) is some(settled) { return :constant(settled == answer) }
-  Comparison { left, operator, right } = comparison
-  (:field(field), :value(constant)) = (left, right) else {
-    // As `a < b` becomes `b > 5` where `a == 5`.
-    resolved = Comparison { left: @resolved(left), operator, right: @resolved(right) }
-    return fold.fold_comparison(resolved, not answer)
-  }
-
-  // As `x <= 5` becomes `x == 5` where `x >= 5`.
-  if @passing(field, operator, constant, answer) is :only(value) {
-    return compare(field, :equal, value, true)
-  }
-
-  range = @range_of(field)
-  if operator == :is_in and constant is :list(items) {
-    possible = items.filter(item => range.has(item))
-    if possible is [only] { return compare(field, :equal, only, answer) }
-    return compare(field, :is_in, :list(possible), answer)
-  }
-
-  // `not (x < 5)` is only `x >= 5` where x is sure to be a number.
-  if not answer and operator.complement() is some(complement) and range.is_ordered_with(constant) {
-    return compare(field, complement, constant, true)
-  }
-
-  compare(field, operator, constant, answer)
-}
-
-fn compare(field: Text, operator: Operator, take constant: Value, answer: Bool) -> Condition {
-  claim every record: Facts {
-    result.is_true(record) == (operator.holds(value_of(record, field), old constant) == answer)
-  }
-
-  claim every other: Text {
-    if result.mentions(other) { other == field }
-  }
-
-  claim result.is_normal()
-
-  comparison = Comparison { left: :field(field), operator, right: :value(constant) }
-  fold.fold_comparison(comparison, not answer)
 }

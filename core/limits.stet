@@ -118,9 +118,9 @@ pub fn lost(
       beyond.add(fold.opposite(limit))
 
       // An index already sees a limit that follows from its own field's comparisons.
-      if beyond.knowledge.plainly_rules_out(tightened, edit budget) { continue }
+      if beyond.plainly_rules_out(tightened, edit budget) { continue }
       if is_needed
-          or beyond.knowledge.plainly_rules_out(written, edit budget)
+          or beyond.plainly_rules_out(written, edit budget)
           or beyond.rule_out_by_cases(tightened, effort, edit budget) {
         found.push(limit)
       }

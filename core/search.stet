@@ -95,7 +95,7 @@ pub fn Premises.rule_out_by_cases(
     return true
   }
 
-  if @knowledge.plainly_rules_out(condition, edit budget) { return true }
+  if @plainly_rules_out(condition, edit budget) { return true }
   if budget <= 0 { return false }
   budget = budget.saturating_sub(@size).saturating_sub(cost_to_copy(condition))
   if condition is :all_of(parts) and parts.last() is some(last) and is_choice(last) {
@@ -108,6 +108,39 @@ pub fn Premises.rule_out_by_cases(
   is_ruled_out = @search(condition, edit effort_left)
   budget = budget.saturating_sub(effort.saturating_sub(effort_left))
   is_ruled_out
+}
+
+// Whether what's known shows a condition to be false by its comparisons one at a time. That takes
+// no copies and no cases, and each comparison is paid for from the budget.
+pub fn Premises.plainly_rules_out(self, condition: Condition, edit budget: Int) -> Bool {
+  claim every record: Facts {
+    if result and @knowledge.fits(record) { not condition.is_true(record) }
+  }
+
+  match condition {
+    :compare(comparison) | :negated(:compare(comparison)) => {
+      if budget <= 0 { return false }
+      budget -= cost_to_copy(condition)
+      @knowledge.is_quick(comparison)
+        and @knowledge.answer_to(comparison) == some(condition is :negated(_))
+    }
+    :all_of(parts) => {
+      for part in parts {
+        if budget <= 0 { break }
+        if @plainly_rules_out(part, edit budget) { return true }
+      }
+
+      false
+    }
+    :any_of(parts) => {
+      for part in parts {
+        if not @plainly_rules_out(part, edit budget) { return false }
+      }
+
+      true
+    }
+    :constant(_) | :negated(_) => condition == :constant(false)
+  }
 }
 
 // allow(deep-input): each call settles a comparison and pays for all that are left, so the depth is

@@ -1,7 +1,9 @@
 // Tightens a condition, by simplifying each part in the light of its neighbors.
-import ./condition { Condition, Facts }
+import ./condition { Comparison, Condition, Facts, Operand, value_of }
 import ./fold { any_mentions, are_normal, group_is_true }
 import ./knowledge { Knowledge, budget_for }
+import ./value { Operator, Value }
+import ./range
 
 // A round can leave something for the next to tidy, but seldom for a third. Stopping early only
 // leaves the condition a little longer.
@@ -53,7 +55,7 @@ fn sweep(condition: Condition, edit knowledge: Knowledge, edit budget: Int) -> C
   match condition {
     :compare(comparison) | :negated(:compare(comparison)) => {
       if not knowledge.is_quick(comparison) { knowledge.pay_or_forget(comparison, edit budget) }
-      knowledge.tighten(comparison, condition is :compare(_))
+      tighten(comparison, condition is :compare(_), knowledge)
     }
     :all_of(parts) => sweep_group(true, parts, knowledge.about(parts), edit budget)
     :any_of(parts) => sweep_group(false, parts, knowledge.about(parts), edit budget)
@@ -97,4 +99,81 @@ fn sweep_group(
   }
 
   fold.group(needs_all, kept)
+}
+
+// The simplest way to say that a comparison has this answer, given what's known.
+fn tighten(comparison: Comparison, answer: Bool, knowledge: Knowledge) -> Condition {
+  claim every record: Facts {
+    if knowledge.fits(record) {
+      result.is_true(record) == (comparison.is_true(record) == answer)
+    }
+  }
+
+  claim every field: Text {
+    if result.mentions(field) { comparison.mentions(field) }
+  }
+
+  claim result.is_normal()
+
+  if knowledge.answer_to(comparison) is some(settled) { return :constant(settled == answer) }
+  Comparison { left, operator, right } = comparison
+  (:field(field), :value(constant)) = (left, right) else {
+    // As `a < b` becomes `b > 5` where `a == 5`.
+    simpler = Comparison {
+      left: resolved(left, knowledge),
+      operator,
+      right: resolved(right, knowledge),
+    }
+
+    return fold.fold_comparison(simpler, not answer)
+  }
+
+  // As `x <= 5` becomes `x == 5` where `x >= 5`.
+  if knowledge.passing(field, operator, constant, answer) is :only(value) {
+    return compare(field, :equal, value, true)
+  }
+
+  range = knowledge.range_of(field)
+  if operator == :is_in and constant is :list(items) {
+    possible = items.filter(item => range.has(item))
+    if possible is [only] { return compare(field, :equal, only, answer) }
+    return compare(field, :is_in, :list(possible), answer)
+  }
+
+  // `not (x < 5)` is only `x >= 5` where x is sure to be a number.
+  if not answer and operator.complement() is some(complement) and range.is_ordered_with(constant) {
+    return compare(field, complement, constant, true)
+  }
+
+  compare(field, operator, constant, answer)
+}
+
+// Replaces a field that can only have one value by that value.
+fn resolved(operand: Operand, knowledge: Knowledge) -> Operand {
+  claim result == operand or result is :value(_)
+  claim every record: Facts {
+    if knowledge.fits(record) { result.value_in(record) == operand.value_in(record) }
+  }
+
+  :field(field) = operand else return operand
+  if knowledge.range_of(field).shared_with(range.everything) is :only(value) {
+    :value(value)
+  } else {
+    operand
+  }
+}
+
+fn compare(field: Text, operator: Operator, take constant: Value, answer: Bool) -> Condition {
+  claim every record: Facts {
+    result.is_true(record) == (operator.holds(value_of(record, field), old constant) == answer)
+  }
+
+  claim every other: Text {
+    if result.mentions(other) { other == field }
+  }
+
+  claim result.is_normal()
+
+  comparison = Comparison { left: :field(field), operator, right: :value(constant) }
+  fold.fold_comparison(comparison, not answer)
 }

@@ -1,5 +1,4 @@
 import ./syntax { parse }
-import ./value { Value }
 
 fn simplified(text: Str) -> Text {
   "{simplify(fold.fill_in(parse(text), Facts()), Knowledge())}"
