@@ -4,6 +4,7 @@ import ./condition { Comparison, Condition, Facts, Operand, value_of }
 import ./range { Range, Shared }
 import ./standing { Standing, limits_on_right, standing_of }
 import ./value { Operator, Value }
+import ./work { Effort, ItemBudget, effort_to_compare }
 
 pub type Knowledge {
   ranges: Map<Text, Held> = Map(),
@@ -116,12 +117,19 @@ pub fn Knowledge.learn(edit self, condition: Condition, answer: Bool) {
     if (old self).fits(record) and condition.is_true(record) == answer { @fits(record) }
   }
 
-  var budget = budget_for(rule_count: 0, effort: 0)
+  // This is called for each rule and at each step of a search. A budget that grew with the rules or
+  // the effort would multiply the work by those a second time.
+  var budget = ItemBudget.least()
   @learn_within(condition, answer, edit budget)
 }
 
 // The same, with a budget that's shared with other calls.
-pub fn Knowledge.learn_within(edit self, condition: Condition, answer: Bool, edit budget: Int) {
+pub fn Knowledge.learn_within(
+  edit self,
+  condition: Condition,
+  answer: Bool,
+  edit budget: ItemBudget,
+) {
   claim every record: Facts {
     if (old self).fits(record) and condition.is_true(record) == answer { @fits(record) }
   }
@@ -139,7 +147,7 @@ pub fn Knowledge.learn_within(edit self, condition: Condition, answer: Bool, edi
   }
 }
 
-fn Knowledge.learn_each(edit self, parts: [Condition], answer: Bool, edit budget: Int) {
+fn Knowledge.learn_each(edit self, parts: [Condition], answer: Bool, edit budget: ItemBudget) {
   claim every record: Facts {
     if (old self).fits(record) and parts.all(part => part.is_true(record) == answer) {
       @fits(record)
@@ -195,12 +203,12 @@ fn Knowledge.set_standings(edit self, left: Text, right: Text, ways: [Standing])
 
 // Passes what's known of each field's range on to the fields that it was compared with, and so
 // along chains of comparisons. Each pair that it visits costs as much effort as a comparison.
-pub fn Knowledge.propagate(edit self, edit effort: Int) {
+pub fn Knowledge.propagate(edit self, edit effort: Effort) {
   claim every record: Facts {
     if (old self).fits(record) { @fits(record) }
   }
 
-  claim effort <= old effort
+  claim effort.left <= old effort.left
 
   pairs = @standings.keys()
   for _ in pairs {  // No chain is longer than this.
@@ -210,8 +218,8 @@ pub fn Knowledge.propagate(edit self, edit effort: Int) {
 
     var has_changed = false
     for (left, right) in pairs {
-      if effort <= 0 or @is_contradictory { return }
-      effort -= cost_of_items(@range_of(left).item_count() + @range_of(right).item_count())
+      if effort.is_spent() or @is_contradictory { return }
+      effort.spend(effort_to_compare(@range_of(left).weight() + @range_of(right).weight()))
       ways = @standings_between(left, right)
       before = copy @range_of(right)
       if @standings.get((left, right)) != ways { has_changed = true }
@@ -259,73 +267,20 @@ pub fn Knowledge.range_of(self, field: Text) -> read Range {
   if @ranges.get(field) is some(held) { held.range() } else { range.everything }
 }
 
-// The effort that it takes to answer or learn a comparison, which may mean going through its list
-// and those in its fields' ranges.
-pub fn Knowledge.cost_of(self, comparison: Comparison) -> Cost {
-  if comparison is Comparison { left: :field(field), operator: :equal, right: :value(_) }
-      and @range_of(field) is :open(_)
-      and @range_of(field).can_look_up(1) {
-    return 1  // One value is looked up among those that are excluded, or joins them.
-  }
-
-  cost_of_items(@items_in(comparison.left) + @items_in(comparison.right))
-}
-
-fn Knowledge.items_in(self, operand: Operand) -> Size {
+// The work of going through a field's range or a list, measured in items.
+pub fn Knowledge.weight_of(self, operand: Operand) -> Size {
   match operand {
-    :field(field) => @range_of(field).item_count()
+    :field(field) => @range_of(field).weight()
     :value(:list(items)) => items.size
     :value(_) => 0
   }
 }
 
-// The effort that it takes to copy what a condition says, or what's learned from it.
-pub fn cost_to_copy(condition: Condition) -> Int {
-  claim result >= 0
-
-  match condition {
-    :compare(Comparison { right: :value(:list(items)), .. }) =>
-      1 + items.size / items_per_comparison
-    :constant(_) | :compare(_) => 1
-    :negated(inner) => cost_to_copy(inner)
-    :all_of(parts) | :any_of(parts) => {
-      var cost = 0
-      for part in parts { cost = cost.saturating_add(cost_to_copy(part)) }
-
-      cost
-    }
-  }
-}
-
-// A comparison takes about as long as going through this many items of a list.
-const items_per_comparison = 8
-
-// However long its lists are, a search can afford a few comparisons, which is enough to see that a
-// rule repeats one just before it.
-const max_cost = 2_500
-
-type Cost = Int where 1 <= it <= max_cost
-
-fn cost_of_items(count: Int) -> Cost {
-  require count >= 0
-
-  min(1 + count / items_per_comparison, max_cost)
-}
-
-// A condition can have any number of comparisons, so they can't each go through a long range. Those
-// of one job share this budget, which pays for each item that they go through.
-pub fn budget_for(rule_count: Size, effort: Size) -> Int {
-  (effort + 10_000).saturating_mul(rule_count + 100)
-}
-
-// However long the ranges are, a budget can afford to go through them several times.
-const max_charge = 250_000
-
 // Whether a comparison can be answered or tightened without going through a long range.
 pub fn Knowledge.is_quick(self, comparison: Comparison) -> Bool {
-  if @items_in_ranges(comparison) <= range.short { return true }
+  if @weight_of_ranges(comparison) <= range.short { return true }
   comparison is Comparison { left: :field(field), operator: :equal | :is_in, right: :value(_) }
-    and @range_of(field).can_look_up(@items_in(comparison.right) + 1)
+    and @range_of(field).can_look_up(@weight_of(comparison.right) + 1)
 }
 
 // Taking values out of a range that's shared means copying it first.
@@ -334,25 +289,20 @@ fn Knowledge.is_quick_to_learn(self, comparison: Comparison, answer: Bool) -> Bo
   @is_quick(comparison) and (answer or @ranges.get(field) is some(:own(_)))
 }
 
-fn Knowledge.items_in_ranges(self, comparison: Comparison) -> Int {
-  count = @items_in(comparison.left)
-  if comparison.right is :field(_) { count + @items_in(comparison.right) } else { count }
+fn Knowledge.weight_of_ranges(self, comparison: Comparison) -> Int {
+  left = @weight_of(comparison.left)
+  if comparison.right is :field(_) { left + @weight_of(comparison.right) } else { left }
 }
 
 // Pays for going through the ranges of a comparison's fields. If the budget is spent, it forgets
 // their items instead, so that there's nothing to go through.
-pub fn Knowledge.pay_or_forget(edit self, comparison: Comparison, edit budget: Int) {
+pub fn Knowledge.pay_or_forget(edit self, comparison: Comparison, edit budget: ItemBudget) {
   claim every record: Facts {
     if (old self).fits(record) { @fits(record) }
   }
 
-  count = @items_in_ranges(comparison)
-  if count <= range.short { return }
-  if budget > 0 {
-    budget -= min(count, max_charge)
-    return
-  }
-
+  weight = @weight_of_ranges(comparison)
+  if weight <= range.short or budget.pay(weight) { return }
   if comparison.left is :field(left) { @forget_items(left) }
   if comparison.right is :field(right) { @forget_items(right) }
 }

@@ -3,9 +3,10 @@
 // this finds the ones that a store should be given back.
 import ./condition { Comparison, Condition, Facts }
 import ./fold { any_mentions, are_normal, group_is_true }
-import ./knowledge { Knowledge, cost_to_copy }
+import ./knowledge { Knowledge }
 import ./search { Premises }
 import ./simplify { simplify }
+import ./work { Effort, effort_to_copy }
 
 // The field that a condition limits, or none if it's no limit.
 fn limited_by(condition: Condition) -> read Text? {
@@ -105,23 +106,23 @@ pub fn lost(
   add_tied(edit tied, tightened)
 
   // A field that's tied to no other seldom loses a limit, so it gets far less of a search.
-  ample = cost_to_copy(written).saturating_add(effort).saturating_mul(10)
+  ample = effort_to_copy(written).saturating_add(effort).saturating_mul(10)
   for (is_tied, allowed) in [(true, ample), (false, effort / 20)] {
-    var budget = allowed
+    var total = Effort(allowed)
     for limit in limits {
       field = limited_by(limit) else continue
       if tied.has(field) != is_tied or not fields.has(field) or present.has(limit) { continue }
       is_needed = needed.has(limit)
-      if budget <= 0 and not is_needed { continue }
+      if total.is_spent() and not is_needed { continue }
 
       var beyond = Premises()
       beyond.add(fold.opposite(limit))
 
       // An index already sees a limit that follows from its own field's comparisons.
-      if beyond.plainly_rules_out(tightened, edit budget) { continue }
+      if beyond.plainly_rules_out(tightened, edit total) { continue }
       if is_needed
-          or beyond.plainly_rules_out(written, edit budget)
-          or beyond.rule_out_by_cases(tightened, effort, edit budget) {
+          or beyond.plainly_rules_out(written, edit total)
+          or beyond.rule_out_by_cases(tightened, effort, edit total) {
         found.push(limit)
       }
     }

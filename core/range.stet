@@ -36,26 +36,35 @@ fn Open.has(self, value: Value) -> Bool {
   is_spanned and not @excluded.has(value)
 }
 
-// A range that lists no more than this many items is quick to go through.
+// A range that weighs no more than this is quick to go through.
 pub const short = 64
 
-// How many values it lists, as either allowed or excluded.
-pub fn Range.item_count(self) -> Size {
+// The work of going through the values that it lists, as either allowed or excluded, measured in
+// items. That's their number, unless there are few and one of them is a long list.
+pub fn Range.weight(self) -> Size {
   match self {
-    :listed(values) => item_count(values)
-    :open(open) => item_count(open.excluded)
+    :listed(values) => weight_of(values)
+    :open(open) => weight_of(open.excluded)
   }
 }
 
-// A set of few values isn't short if one of them is a long list, which is hashed again and again.
-fn item_count(values: Set<Value>) -> Size {
-  var count: Size = values.size
-  if count > short { return count }
+// A value that's a list is gone through several times for one comparison, as it's hashed, compared
+// and copied.
+const passes_over_list = 4
+
+// This keeps a weight within a Size. It's beyond the most that one comparison is ever charged for.
+const longest_weighed = 1_000_000
+
+fn weight_of(values: Set<Value>) -> Size {
+  var weight: Size = values.size
+  if weight > short { return weight }  // Looking for lists among so many would itself be slow.
   for value in values {
-    if value is :list(items) { count = max(count, 4 * min(items.size, 1_000_000)) }
+    if value is :list(items) {
+      weight = max(weight, passes_over_list * min(items.size, longest_weighed))
+    }
   }
 
-  count
+  weight
 }
 
 // Whether this many values can be looked up or taken out without going through its items. Where

@@ -3,11 +3,12 @@ import json { Json }
 
 import ./condition { Condition, Facts, MissingFact, add_fields }
 import ./fold { agrees }
-import ./knowledge { Knowledge, budget_for }
+import ./knowledge { Knowledge }
 import ./limits { add_limits }
 import ./search { Premises }
 import ./simplify { simplify }
 import ./store { Filter, Store, split }
+import ./work { ItemBudget }
 
 pub const default_effort = 10_000
 
@@ -111,7 +112,7 @@ pub fn RuleSet.specialize(self, known: Facts, effort: Size = default_effort) -> 
 
     if unmatched.knowledge.is_contradictory { break }
     filled = fold.fill_in(rule.when, known)
-    when = simplify(filled, unmatched.about(filled), budget_for(1, effort))
+    when = simplify(filled, unmatched.about(filled), ItemBudget.for_rules(1, effort))
     if unmatched.rule_out(when, effort) { continue }
     unmatched.add(fold.opposite(when))
     remaining.rules.push(Rule { when, outcome: rule.outcome })
@@ -175,7 +176,7 @@ pub fn RuleSet.condition_for(
   simplify(
     as_condition(remaining.rules, remaining.otherwise),
     Knowledge(),
-    budget_for(@rules.size, effort),
+    ItemBudget.for_rules(@rules.size, effort),
   )
 }
 

@@ -2,7 +2,8 @@
 // a search has a limit on its effort, and one that gives up says that they might be.
 import ./condition { Condition, Facts }
 import ./fold { group_is_true }
-import ./knowledge { Knowledge, cost_to_copy }
+import ./knowledge { Knowledge }
+import ./work { Effort, effort_to_answer, effort_to_copy }
 
 // Conditions that are all taken to be true.
 pub type Premises {
@@ -29,7 +30,7 @@ pub fn Premises.add(edit self, take condition: Condition) {
     if (old self).fit(record) and (old condition).is_true(record) { @fit(record) }
   }
 
-  @size = @size.saturating_add(cost_to_copy(condition))
+  @size = @size.saturating_add(effort_to_copy(condition))
   @knowledge.learn(condition, true)
   var parts = fold.parts_of(true, condition)
   parts.retain(is_choice)
@@ -53,11 +54,11 @@ pub fn Premises.rule_out(edit self, condition: Condition, effort: Size) -> Bool 
     if result and @fit(record) { not condition.is_true(record) }
   }
 
-  var effort_left = Int(effort)
-  @search(condition, edit effort_left)
+  var own = Effort(effort)
+  @search(condition, edit own)
 }
 
-fn Premises.search(edit self, condition: Condition, edit effort: Int) -> Bool {
+fn Premises.search(edit self, condition: Condition, edit effort: Effort) -> Bool {
   claim identical(self, old self)
   claim every record: Facts {
     if result and @fit(record) { not condition.is_true(record) }
@@ -74,12 +75,13 @@ fn Premises.search(edit self, condition: Condition, edit effort: Int) -> Bool {
 
 // The same for a condition that's made of many rules, each of which gets an effort of its own.
 // In such a condition, an "and" ends with the rules that come after its refusals. A rule can have
-// any number of cases, so their searches and their copies of the premises also share a budget.
+// any number of cases, so their searches and their copies of the premises are also paid from
+// `total`.
 pub fn Premises.rule_out_by_cases(
   edit self,
   condition: Condition,
   effort: Size,
-  edit budget: Int,
+  edit total: Effort,
 ) -> Bool {
   claim identical(self, old self)
   claim every record: Facts {
@@ -89,52 +91,53 @@ pub fn Premises.rule_out_by_cases(
   if @knowledge.is_contradictory { return true }
   if condition is :any_of(cases) {
     for case in cases {
-      if not @rule_out_by_cases(case, effort, edit budget) { return false }
+      if not @rule_out_by_cases(case, effort, edit total) { return false }
     }
 
     return true
   }
 
-  if @plainly_rules_out(condition, edit budget) { return true }
-  if budget <= 0 { return false }
-  budget = budget.saturating_sub(@size).saturating_sub(cost_to_copy(condition))
+  if @plainly_rules_out(condition, edit total) { return true }
+  if total.is_spent() { return false }
+  total.spend(@size)
+  total.spend(effort_to_copy(condition))
   if condition is :all_of(parts) and parts.last() is some(last) and is_choice(last) {
     var narrower = copy self
     narrower.add(:all_of(parts[..parts.size - 1]))
-    return narrower.rule_out_by_cases(last, effort, edit budget)
+    return narrower.rule_out_by_cases(last, effort, edit total)
   }
 
-  var effort_left = Int(effort)
-  is_ruled_out = @search(condition, edit effort_left)
-  budget = budget.saturating_sub(effort.saturating_sub(effort_left))
+  var own = Effort(effort)
+  is_ruled_out = @search(condition, edit own)
+  total.spend(effort.saturating_sub(own.left))
   is_ruled_out
 }
 
 // Whether what's known shows a condition to be false by its comparisons one at a time. That takes
-// no copies and no cases, and each comparison is paid for from the budget.
-pub fn Premises.plainly_rules_out(self, condition: Condition, edit budget: Int) -> Bool {
+// no copies and no cases.
+pub fn Premises.plainly_rules_out(self, condition: Condition, edit effort: Effort) -> Bool {
   claim every record: Facts {
     if result and @knowledge.fits(record) { not condition.is_true(record) }
   }
 
   match condition {
     :compare(comparison) | :negated(:compare(comparison)) => {
-      if budget <= 0 { return false }
-      budget -= cost_to_copy(condition)
+      if effort.is_spent() { return false }
+      effort.spend(effort_to_copy(condition))
       @knowledge.is_quick(comparison)
         and @knowledge.answer_to(comparison) == some(condition is :negated(_))
     }
     :all_of(parts) => {
       for part in parts {
-        if budget <= 0 { break }
-        if @plainly_rules_out(part, edit budget) { return true }
+        if effort.is_spent() { break }
+        if @plainly_rules_out(part, edit effort) { return true }
       }
 
       false
     }
     :any_of(parts) => {
       for part in parts {
-        if not @plainly_rules_out(part, edit budget) { return false }
+        if not @plainly_rules_out(part, edit effort) { return false }
       }
 
       true
@@ -145,9 +148,9 @@ pub fn Premises.plainly_rules_out(self, condition: Condition, edit budget: Int) 
 
 // allow(deep-input): each call settles a comparison and pays for all that are left, so the depth is
 // about the square root of the effort at most.
-fn is_impossible(conditions: [Condition], take knowledge: Knowledge, edit effort: Int) -> Bool {
-  decreases effort
-  claim effort <= old effort
+fn is_impossible(conditions: [Condition], take knowledge: Knowledge, edit effort: Effort) -> Bool {
+  decreases effort.left
+  claim effort.left <= old effort.left
   claim every record: Facts {
     if result and (old knowledge).fits(record) { not group_is_true(true, conditions, record) }
   }
@@ -161,8 +164,8 @@ fn is_impossible(conditions: [Condition], take knowledge: Knowledge, edit effort
       }
     }
 
-    if effort <= 0 { return false }
-    effort -= 1
+    if effort.is_spent() { return false }
+    effort.spend(1)
     rest = unsettled(condition, knowledge, edit effort)
     knowledge.learn(rest, true)
     if knowledge.is_contradictory { return true }
@@ -186,17 +189,17 @@ fn is_impossible(conditions: [Condition], take knowledge: Knowledge, edit effort
 }
 
 // What's left of a condition without the comparisons whose answers are known.
-fn unsettled(condition: Condition, knowledge: Knowledge, edit effort: Int) -> Condition {
+fn unsettled(condition: Condition, knowledge: Knowledge, edit effort: Effort) -> Condition {
   claim every record: Facts {
     if knowledge.fits(record) { result.is_true(record) == condition.is_true(record) }
   }
 
-  claim effort <= old effort
+  claim effort.left <= old effort.left
 
   match condition {
     :compare(comparison) | :negated(:compare(comparison)) => {
-      if effort <= 0 { return condition }  // The caller is about to give up.
-      effort -= knowledge.cost_of(comparison)
+      if effort.is_spent() { return condition }  // The caller is about to give up.
+      effort.spend(effort_to_answer(comparison, knowledge))
       answer = knowledge.answer_to(comparison) else return condition
       :constant(answer == (condition is :compare(_)))
     }
@@ -210,7 +213,7 @@ fn unsettled_group(
   needs_all: Bool,
   parts: [Condition],
   knowledge: Knowledge,
-  edit effort: Int,
+  edit effort: Effort,
 ) -> Condition {
   claim every record: Facts {
     if knowledge.fits(record) {
@@ -218,7 +221,7 @@ fn unsettled_group(
     }
   }
 
-  claim effort <= old effort
+  claim effort.left <= old effort.left
 
   var kept = List<Condition>()
   for part in parts {

@@ -1,8 +1,9 @@
 // Tightens a condition, by simplifying each part in the light of its neighbors.
 import ./condition { Comparison, Condition, Facts, Operand, value_of }
 import ./fold { any_mentions, are_normal, group_is_true }
-import ./knowledge { Knowledge, budget_for }
+import ./knowledge { Knowledge }
 import ./value { Operator, Value }
+import ./work { ItemBudget }
 import ./range
 
 // A round can leave something for the next to tidy, but seldom for a third. Stopping early only
@@ -14,7 +15,7 @@ const max_rounds = 4
 pub fn simplify(
   condition: Condition,
   take knowledge: Knowledge,
-  take budget: Int = budget_for(rule_count: 1, effort: 0),
+  take budget: ItemBudget = ItemBudget.for_rules(rule_count: 1, effort: 0),
 ) -> Condition {
   claim every record: Facts {
     if (old knowledge).fits(record) { result.is_true(record) == condition.is_true(record) }
@@ -39,7 +40,7 @@ pub fn simplify(
   current
 }
 
-fn sweep(condition: Condition, edit knowledge: Knowledge, edit budget: Int) -> Condition {
+fn sweep(condition: Condition, edit knowledge: Knowledge, edit budget: ItemBudget) -> Condition {
   claim every record: Facts {
     if (old knowledge).fits(record) {
       knowledge.fits(record) and result.is_true(record) == condition.is_true(record)
@@ -69,7 +70,7 @@ fn sweep_group(
   needs_all: Bool,
   parts: [Condition],
   take assumed: Knowledge,
-  edit budget: Int,
+  edit budget: ItemBudget,
 ) -> Condition {
   claim every record: Facts {
     if (old assumed).fits(record) {

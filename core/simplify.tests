@@ -74,7 +74,7 @@ fn long_list() -> Text { "{Value.list(List.filled_by(1_000, n => :number(2 * n))
 
 fn simplified_within(text: Str, budget: Int) -> Text {
   condition = fold.fill_in(parse(text.replace("LIST", long_list())), Facts())
-  "{simplify(condition, Knowledge(), budget)}".replace(long_list(), "LIST")
+  "{simplify(condition, Knowledge(), ItemBudget(budget))}".replace(long_list(), "LIST")
 }
 
 test "looking values up in a long list takes only the budget for one copy of it" {

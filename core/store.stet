@@ -3,11 +3,12 @@ import json { Json }
 
 import ./condition { Comparison, Condition, Facts, Operand }
 import ./fold { any_mentions, group_is_true }
-import ./knowledge { Knowledge, budget_for }
+import ./knowledge { Knowledge }
 import ./limits
 import ./search { Premises }
 import ./simplify { simplify }
 import ./value { Operator }
+import ./work { Effort, ItemBudget }
 
 // What a store can evaluate. Every store is taken to have "and".
 pub data Store {
@@ -103,11 +104,11 @@ pub fn split(
   var left_over = fold.parts_of(true, condition)
   left_over.retain(part => not store.can_run(part))
 
-  budget = budget_for(rule_count, effort)
-  loose = both(store.loosened(condition), store.loosened(as_written), effort, budget)
+  total_effort = Effort.for_rules(rule_count, effort)
+  loose = both(store.loosened(condition), store.loosened(as_written), effort, total_effort)
 
   // Tightening can bring in another operator, as when a range of one value becomes `==`.
-  tight = simplify(loose, Knowledge(), budget)
+  tight = simplify(loose, Knowledge(), ItemBudget.for_rules(rule_count, effort))
   Filter {
     in_store: if store.can_run(tight) { tight } else { loose },
     afterward: fold.all_of(left_over),
@@ -146,7 +147,7 @@ pub fn Store.with_limits(
 }
 
 // Joins two conditions by "and", leaving out the second where it's seen to add nothing.
-fn both(first: Condition, take second: Condition, effort: Size, take budget: Int) -> Condition {
+fn both(first: Condition, take second: Condition, effort: Size, take total: Effort) -> Condition {
   claim every record: Facts {
     result.is_true(record) == (first.is_true(record) and (old second).is_true(record))
   }
@@ -167,7 +168,7 @@ fn both(first: Condition, take second: Condition, effort: Size, take budget: Int
 
   var premises = Premises()
   premises.add(fold.opposite(added))
-  if premises.rule_out_by_cases(first, effort, edit budget) {
+  if premises.rule_out_by_cases(first, effort, edit total) {
     first
   } else {
     fold.all_of([first, added])
