@@ -150,6 +150,7 @@ pub fn Premises.plainly_rules_out(self, condition: Condition, edit effort: Effor
 // about the square root of the effort at most.
 fn is_impossible(conditions: [Condition], take knowledge: Knowledge, edit effort: Effort) -> Bool {
   decreases effort.left
+  claim terminates
   claim effort.left <= old effort.left
   claim every record: Facts {
     if result and (old knowledge).fits(record) { not group_is_true(true, conditions, record) }

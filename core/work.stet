@@ -4,11 +4,13 @@
 // - `Effort` pays for searching, and counts comparisons. A search that has spent it gives up.
 // - `ItemBudget` pays for going through long ranges while tightening and learning, and counts their
 //   items. Those jobs have to finish, so once it's spent they forget the items and carry on.
+//
+// Neither can be copied, so nothing is spent twice.
 import ./condition { Comparison, Condition }
 import ./knowledge { Knowledge }
 
 // How many more comparisons a search may look at. Its last step may cost more than is left.
-pub type Effort { pub readonly left: Int }
+pub unique type Effort { pub readonly left: Int }
 
 pub fn Effort.new(comparisons: Int) -> Effort { Effort { left: comparisons } }
 
@@ -69,7 +71,7 @@ pub fn effort_to_copy(condition: Condition) -> Int {
 
 // How many more items of long ranges a job may go through. A condition can have any number of
 // comparisons, so they can't each be allowed to go through one.
-pub type ItemBudget { left: Int }
+pub unique type ItemBudget { left: Int }
 
 pub fn ItemBudget.new(items: Int) -> ItemBudget { ItemBudget { left: items } }
 
