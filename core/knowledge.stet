@@ -2,7 +2,7 @@
 // that didn't match and the comparisons nearby. It may forget things, but is never wrong.
 import ./condition { Comparison, Condition, Facts, Operand, value_of }
 import ./range { Range, Shared }
-import ./standing { Standing, limits_on_right, standing_of }
+import ./standing { Standing, range_on_right, standing_of }
 import ./value { Operator, Value }
 import ./work { Effort, ItemBudget, effort_to_compare }
 
@@ -197,7 +197,7 @@ fn Knowledge.set_standings(edit self, left: Text, right: Text, ways: [Standing])
   }
 
   if ways.is_empty() { @is_contradictory = true }
-  if limits_on_right(@range_of(left), ways) is some(limits) { @narrow(right, limits) }
+  if range_on_right(@range_of(left), ways) is some(allowed) { @narrow(right, allowed) }
   @standings[(left, right)] = ways
 }
 
@@ -243,17 +243,17 @@ fn Knowledge.standings_between(self, left: Text, right: Text) -> List<Standing> 
   ways.filter(way => way.could_be(@range_of(left), @range_of(right)))
 }
 
-fn Knowledge.narrow(edit self, field: Text, limits: Range) {
+fn Knowledge.narrow(edit self, field: Text, allowed: Range) {
   claim every record: Facts {
-    if (old self).fits(record) and limits.has(value_of(record, field)) { @fits(record) }
+    if (old self).fits(record) and allowed.has(value_of(record, field)) { @fits(record) }
   }
 
   edit held = @ranges.get_or_insert(field, :own(range.everything))
-  if limits is :listed(values) {
+  if allowed is :listed(values) {
     held = :own(held.range().among(values))  // This needs no copy of a range that's shared.
   } else {
     if held is :frozen(shared) { held = :own(copy shared.value) }
-    if edit held is :own(own) { own.narrow(limits) }
+    if edit held is :own(own) { own.narrow(allowed) }
   }
 
   if held.range().shared_with(range.everything) == :nothing { @is_contradictory = true }

@@ -132,16 +132,16 @@ pub fn Range.narrow(edit self, other: Range) {
 
   match other {
     :listed(values) => self = @among(values)
-    :open(limits) => match edit self {
-      :listed(values) if other.without_items() == everything => for value in limits.excluded {
+    :open(allowed) => match edit self {
+      :listed(values) if other.without_items() == everything => for value in allowed.excluded {
         values.swap_remove(value)
       }
-      :listed(values) => values.retain(value => limits.has(value))
+      :listed(values) => values.retain(value => allowed.has(value))
       :open(open) => {
-        open.numbers = overlap(open.numbers, limits.numbers)
-        open.texts = overlap(open.texts, limits.texts)
-        open.has_unordered = open.has_unordered and limits.has_unordered
-        open.excluded.add_all(limits.excluded)
+        open.numbers = overlap(open.numbers, allowed.numbers)
+        open.texts = overlap(open.texts, allowed.texts)
+        open.has_unordered = open.has_unordered and allowed.has_unordered
+        open.excluded.add_all(allowed.excluded)
       }
     }
   }

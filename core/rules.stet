@@ -3,8 +3,8 @@ import json { Json }
 
 import ./condition { Condition, Facts, MissingFact, add_fields }
 import ./fold { agrees }
+import ./indexing { add_indexable }
 import ./knowledge { Knowledge }
-import ./limits { add_limits }
 import ./search { Premises }
 import ./simplify { simplify }
 import ./store { Filter, Store, split }
@@ -224,20 +224,20 @@ pub fn RuleSet.filter_for(
   written = @as_written(wanted, known)
   filter = split(@condition_for(wanted, known, effort), written, store, effort, @rules.size)
   Filter {
-    in_store: store.with_limits(filter.in_store, @limits_for(wanted, known), written, effort),
+    in_store: store.with_indexable(filter.in_store, @indexable_for(wanted, known), written, effort),
     afterward: filter.afterward,
   }
 }
 
-// The limits that the rules set on the way to an outcome, with the known facts filled in.
-fn RuleSet.limits_for(self, wanted: Outcome, known: Facts) -> Set<Condition> {
-  var limits = Set<Condition>()
+// The indexable comparisons on the way to an outcome, with the known facts filled in.
+fn RuleSet.indexable_for(self, wanted: Outcome, known: Facts) -> Set<Condition> {
+  var indexable = Set<Condition>()
   for rule in @rules {
     when = fold.fill_in(rule.when, known)
-    add_limits(edit limits, if rule.outcome == wanted { when } else { fold.opposite(when) })
+    add_indexable(edit indexable, if rule.outcome == wanted { when } else { fold.opposite(when) })
   }
 
-  limits
+  indexable
 }
 
 // The condition for an outcome with the known facts filled in, and nothing tightened.

@@ -54,11 +54,11 @@ fn are_ordered(a: Range, b: Range) -> Bool {
 
 // The values that are left for a field on the right, if the field on its left has this range and
 // stands to it in one of these ways. Passing only lower bounds along is enough to find a clash.
-pub fn limits_on_right(lefts: Range, standings: [Standing]) -> Range? {
+pub fn range_on_right(lefts: Range, standings: [Standing]) -> Range? {
   claim every left: Value {
     every right: Value {
-      if lefts.has(left) and standings.has(standing_of(left, right)) and result is some(limits) {
-        limits.has(right)
+      if lefts.has(left) and standings.has(standing_of(left, right)) and result is some(rights) {
+        rights.has(right)
       }
     }
   }

@@ -3,8 +3,8 @@ import json { Json }
 
 import ./condition { Comparison, Condition, Facts, Operand }
 import ./fold { any_mentions, group_is_true }
+import ./indexing
 import ./knowledge { Knowledge }
-import ./limits
 import ./search { Premises }
 import ./simplify { simplify }
 import ./value { Operator }
@@ -115,12 +115,12 @@ pub fn split(
   }
 }
 
-// Gives the store's part those of the written limits that its indexes need, though they exclude no
-// more records.
-pub fn Store.with_limits(
+// Gives the store's part those of the indexable comparisons that its indexes need, though they
+// exclude no more records.
+pub fn Store.with_indexable(
   self,
   in_store: Condition,
-  take written: Set<Condition>,
+  take indexable: Set<Condition>,
   as_written: Condition,
   effort: Size,
 ) -> Condition {
@@ -139,10 +139,10 @@ pub fn Store.with_limits(
   claim if in_store.is_normal() { result.is_normal() }
   claim if @understands(in_store) { @understands(result) }
 
-  written.retain(limit => @can_run(limit))
-  lost = limits.lost(written, in_store, @loosened(as_written), effort)
+  indexable.retain(comparison => @can_run(comparison))
+  lost = indexing.lost(indexable, in_store, @loosened(as_written), effort)
   if lost.is_empty() { return in_store }
-  fewest = limits.beside(in_store, lost)
+  fewest = indexing.beside(in_store, lost)
   fold.all_of([in_store, if @can_run(fewest) { fewest } else { fold.all_of(lost) }])
 }
 

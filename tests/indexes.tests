@@ -1,5 +1,5 @@
 // An index only sees the comparisons of its own column with values. So where the store's part holds
-// a column within a limit that the rules wrote, those comparisons alone have to hold it there.
+// a column within a bound that the rules wrote, those comparisons alone have to hold it there.
 import random { Rng }
 import residual { Comparison, Condition, Facts, Operator, Rule, RuleSet, Store, Value, parse }
 
@@ -12,7 +12,7 @@ const fields: List<Text> = ["a", "b", "c"]
 const values: List<Value> =
   List.filled_by(9, n => Value.number(n - 3)) + [:null, :text("p"), :text("q"), :text("r")]
 
-fn limit(field: Text, operator: Operator, number: Int) -> Condition {
+fn bound(field: Text, operator: Operator, number: Int) -> Condition {
   value: Value = if operator == :is_in {
     :list([:number(number), :number(1)])
   } else {
@@ -22,23 +22,23 @@ fn limit(field: Text, operator: Operator, number: Int) -> Condition {
   compared(:field(field), operator, :value(value))
 }
 
-// Limits two fields alike and ties them together, so that one limit may follow from the other.
-fn tied_limits(edit rng: Rng) -> List<Condition> {
+// Bounds two fields alike and ties them together, so that one bound may follow from the other.
+fn tied_bounds(edit rng: Rng) -> List<Condition> {
   var pair = copy fields
   rng.shuffle(edit pair)
   operator = pick(edit rng, Operator.all.filter(operator => operator != :contains))
   tie = if operator == :is_in { Operator.equal } else { pick(edit rng, [operator, :equal]) }
   number = rng.below(3)
   [
-    limit(pair[0], operator, number),
+    bound(pair[0], operator, number),
     compared(:field(pair[0]), tie, :field(pair[1])),
-    limit(pair[1], operator, pick(edit rng, [number, rng.below(3)])),
+    bound(pair[1], operator, pick(edit rng, [number, rng.below(3)])),
   ]
 }
 
 // Each rule draws on the same few comparisons, so that some are needed by all that allow.
 fn rule_set(edit rng: Rng) -> RuleSet<Verdict> {
-  var pool = tied_limits(edit rng) + tied_limits(edit rng)[..rng.below(4)]
+  var pool = tied_bounds(edit rng) + tied_bounds(edit rng)[..rng.below(4)]
   if rng.below(3) == 0 { pool[0] = :negated(pool[0]) }
 
   var rules = List<Rule<Verdict>>()
@@ -54,24 +54,30 @@ fn rule_set(edit rng: Rng) -> RuleSet<Verdict> {
   RuleSet { rules, otherwise: if rng.below(4) == 0 { :allow } else { :deny } }
 }
 
-data Limit { field: Text, operator: Operator, value: Value, answer: Bool }
+data Indexable { field: Text, operator: Operator, value: Value, answer: Bool }
 
-fn Limit.admits(self, value: Value) -> Bool { model.passes(value, @operator, @value) == @answer }
-
-// An index doesn't serve `!=` or `not in`.
-fn as_limit(comparison: Comparison, answer: Bool) -> Limit? {
-  (:field(field), :value(value)) = (comparison.left, comparison.right) else return none
-  if not answer and comparison.operator is :equal | :is_in { return none }
-  Limit { field, operator: comparison.operator, value, answer }
+fn Indexable.admits(self, value: Value) -> Bool {
+  model.passes(value, @operator, @value) == @answer
 }
 
-// The limits that a condition sets on the way to having this answer.
-fn limits_in(condition: Condition, answer: Bool) -> List<Limit> {
+// An index doesn't serve `!=` or `not in`.
+fn as_indexable(comparison: Comparison, answer: Bool) -> Indexable? {
+  (:field(field), :value(value)) = (comparison.left, comparison.right) else return none
+  if not answer and comparison.operator is :equal | :is_in { return none }
+  Indexable { field, operator: comparison.operator, value, answer }
+}
+
+// The indexable comparisons on a condition's way to having this answer.
+fn indexable_in(condition: Condition, answer: Bool) -> List<Indexable> {
   match condition {
     :constant(_) => []
-    :compare(comparison) => if as_limit(comparison, answer) is some(found) { [found] } else { [] }
-    :negated(inner) => limits_in(inner, not answer)
-    :all_of(parts) | :any_of(parts) => parts.flat_map(part => limits_in(part, answer))
+    :compare(comparison) => if as_indexable(comparison, answer) is some(found) {
+      [found]
+    } else {
+      []
+    }
+    :negated(inner) => indexable_in(inner, not answer)
+    :all_of(parts) | :any_of(parts) => parts.flat_map(part => indexable_in(part, answer))
   }
 }
 
@@ -81,11 +87,11 @@ fn index_reads(condition: Condition, field: Text, value: Value) -> Bool {
     :constant(answer) => answer
     :all_of(parts) => parts.all(part => index_reads(part, field, value))
     :any_of(parts) => parts.any(part => index_reads(part, field, value))
-    else => limits_in(condition, true).all(found => found.field != field or found.admits(value))
+    else => indexable_in(condition, true).all(found => found.field != field or found.admits(value))
   }
 }
 
-test "an index sees each written limit that every fetched record meets" {
+test "an index sees each written comparison that every fetched record meets" {
   var rng = random.new(each(0..10))
   records: List<Facts> = values.flat_map(a => values.flat_map(b => values.map(c => Map.of_pairs([
     ("a", a),
@@ -97,7 +103,7 @@ test "an index sees each written limit that every fetched record meets" {
     store = Store { fields: fields[..pick(edit rng, [2, 3, 3])] }
     in_store = rules.filter_for(:allow, Facts(), store).in_store
     fetched = records.filter(record => in_store.holds(record))
-    for written in rules.rules.flat_map(rule => limits_in(rule.when, rule.outcome == :allow)) {
+    for written in rules.rules.flat_map(rule => indexable_in(rule.when, rule.outcome == :allow)) {
       if fetched.is_empty() or not fetched.all(record => written.admits(record[written.field])) {
         continue
       }
@@ -115,12 +121,12 @@ fn query(allowed: [Text], known: Facts = Facts(), effort: Size = 10_000) -> Cond
   RuleSet { rules, otherwise: false }.filter_for(true, known, Store { fields }, effort).in_store
 }
 
-test "a limit that's written in every rule is kept with no effort, however many there are" {
+test "a comparison that's written in every rule is kept with no effort, however many there are" {
   allowed = List.filled_by(each(1, 1_000), n => "a > 5 and a > b and b > 5 and c == {n}")
   expect not index_reads(query(allowed, effort: 0), "a", :number(5))
 }
 
-test "a limit is kept where one rule writes it and another implies it" {
+test "a comparison is kept where one rule writes it and another implies it" {
   expect "{query(["a > 5 and c == 1", "a > b and b > 5"])}"
     == "((a > 5 and c == 1) or (a > b and b > 5)) and a > 5"
 }
@@ -135,7 +141,7 @@ test "`contains` is kept beside a list that settles it, since its index is of an
   expect "{query(["a contains 2 and a == [1, 2]"])}" == "a == [1, 2] and a contains 2"
 }
 
-test "only the tightest limits come back, and none that the field's others imply" {
+test "only the tightest comparisons come back, and none that the field's others imply" {
   expect "{query(["a > 1 and a > 5 and a > 3 and a > b and b > 5"])}" == "a > b and b > 5 and a > 5"
   expect "{query(["a > 1 and a > 5 and a in [4, 6, 7]"], effort: each(0, 10_000))}" == "a in [6, 7]"
 }

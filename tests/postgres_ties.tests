@@ -1,4 +1,4 @@
-// Filters that tie a column with an index to one without, and limit both.
+// Filters that tie a column with an index to one without, and bound both.
 import fake_net
 import net { Net }
 import residual { Facts, Rule, RuleSet, parse }
@@ -37,7 +37,7 @@ fn in_every_order(a: Str, b: Str, c: Str) -> List<Text> {
   )
 }
 
-test "a limit on a time reaches its index, though it follows from a limit on another column" {
+test "a bound on a time reaches its index, though it follows from a bound on another column" {
   set_time_limit(120s)
   table =
     Table<Documents>.new([("created", :timestamptz("created")), ("expires", :timestamp("expires"))])
