@@ -84,49 +84,85 @@ fn add_tied(edit fields: Set<Text>, condition: Condition) {
   }
 }
 
-// Those of the comparisons that a record has to meet if it meets both conditions, but that an index
-// wouldn't see in the tightened one. Each that's written on every way is found, and the others as
-// far as a search can afford.
+// A comparison is nearly always lost through a tie between its field and another. So the tied
+// fields get enough effort for this many to each have a pass over the written condition and a full
+// search.
+const searches_for_tied = 10
+
+// The other fields have most of a usual filter's comparisons, and seldom lose one. So that they add
+// little to its time, they all share the effort of one search, divided by this.
+const divisor_for_untied = 20
+
+// Those of the indexable comparisons that a record has to meet if it meets both conditions, but
+// that an index wouldn't see in the tightened one. Each that's written on every way is found, and
+// the others as far as a search can afford.
 pub fn lost(
-  comparisons: Set<Condition>,
+  take indexable: Set<Condition>,
   tightened: Condition,
-  written: Condition,
+  as_written: Condition,
   effort: Size,
 ) -> List<Condition> {
   claim every record: Facts {
-    if tightened.is_true(record) and written.is_true(record) { group_is_true(true, result, record) }
+    if tightened.is_true(record) and as_written.is_true(record) {
+      group_is_true(true, result, record)
+    }
   }
 
   claim every field: Text {
     if any_mentions(result, field) { tightened.mentions(field) }
   }
 
-  claim every comparison in result { comparisons.has(comparison) and comparison.is_normal() }
+  claim every comparison in result { (old indexable).has(comparison) and comparison.is_normal() }
 
-  (present, needed, fields) = (common_to(tightened), common_to(written), tightened.fields())
-  var tied = Set<Text>(), found = List<Condition>()
+  (present, fields) = (common_to(tightened), tightened.fields())
+  var tied = Set<Text>(), of_tied = List<Condition>(), of_untied = List<Condition>()
   add_tied(edit tied, tightened)
+  for comparison in take indexable.into_list() {
+    field = indexed_field(comparison) else continue
+    if not fields.has(field) or present.has(comparison) { continue }
+    if tied.has(field) { of_tied.push(comparison) } else { of_untied.push(comparison) }
+  }
 
-  // A field that's tied to no other seldom loses a comparison, so it gets far less of a search.
-  ample = effort_to_copy(written).saturating_add(effort).saturating_mul(10)
-  for (is_tied, allowed) in [(true, ample), (false, effort / 20)] {
-    var total = Effort(allowed)
-    for comparison in comparisons {
-      field = indexed_field(comparison) else continue
-      if tied.has(field) != is_tied or not fields.has(field) or present.has(comparison) { continue }
-      is_needed = needed.has(comparison)
-      if total.is_spent() and not is_needed { continue }
+  forms = Forms { tightened, as_written, on_every_way: common_to(as_written) }
+  for_tied = effort_to_copy(as_written).saturating_add(effort).saturating_mul(searches_for_tied)
+  forms.lost_among(of_tied, effort, Effort(for_tied))
+    + forms.lost_among(of_untied, effort, Effort(effort / divisor_for_untied))
+}
 
-      var beyond = Premises()
-      beyond.add(fold.opposite(comparison))
+// The two forms of one condition, and the comparisons that are written on every way to meet it.
+type Forms { tightened: read Condition, as_written: read Condition, on_every_way: Set<Condition> }
 
-      // An index already sees a comparison that follows from its own field's comparisons.
-      if beyond.plainly_rules_out(tightened, edit total) { continue }
-      if is_needed
-          or beyond.plainly_rules_out(written, edit total)
-          or beyond.rule_out_by_cases(tightened, effort, edit total) {
-        found.push(comparison)
-      }
+// Each search gets `effort`, and they're all paid for from `total`.
+fn Forms.lost_among(
+  self,
+  candidates: [Condition],
+  effort: Size,
+  take total: Effort,
+) -> List<Condition> {
+  claim every record: Facts {
+    if @tightened.is_true(record)
+        and @as_written.is_true(record)
+        and every common in @on_every_way { common.is_true(record) } {
+      group_is_true(true, result, record)
+    }
+  }
+
+  claim every comparison in result { candidates.has(comparison) }
+
+  var found = List<Condition>()
+  for comparison in candidates {
+    is_on_every_way = @on_every_way.has(comparison)
+    if total.is_spent() and not is_on_every_way { continue }
+
+    var failing = Premises()
+    failing.add(fold.opposite(comparison))
+
+    // An index already sees a comparison that follows from its own field's others.
+    if failing.plainly_rules_out(@tightened, edit total) { continue }
+    if is_on_every_way
+        or failing.plainly_rules_out(@as_written, edit total)
+        or failing.rule_out_by_cases(@tightened, effort, edit total) {
+      found.push(comparison)
     }
   }
 

@@ -7,7 +7,7 @@ import ./indexing { add_indexable }
 import ./knowledge { Knowledge }
 import ./search { Premises }
 import ./simplify { simplify }
-import ./store { Filter, Store, split }
+import ./store { Filter, Store, Written, split }
 import ./work { ItemBudget }
 
 pub const default_effort = 10_000
@@ -213,7 +213,7 @@ pub fn RuleSet.filter_for(
     if agrees(record, known) {
       result.in_store.is_true(record)
         == (store.must_fetch(@condition_for(wanted, known, effort), record)
-          and store.must_fetch(@as_written(wanted, known), record))
+          and store.must_fetch(@as_written(wanted, known).condition, record))
     }
   }
 
@@ -221,38 +221,24 @@ pub fn RuleSet.filter_for(
   claim terminates
   claim never panics except ["deep recursion", "deep values"]
 
-  written = @as_written(wanted, known)
-  filter = split(@condition_for(wanted, known, effort), written, store, effort, @rules.size)
-  Filter {
-    in_store: store.with_indexable(filter.in_store, @indexable_for(wanted, known), written, effort),
-    afterward: filter.afterward,
-  }
+  split(@condition_for(wanted, known, effort), @as_written(wanted, known), store, effort)
 }
 
-// The indexable comparisons on the way to an outcome, with the known facts filled in.
-fn RuleSet.indexable_for(self, wanted: Outcome, known: Facts) -> Set<Condition> {
-  var indexable = Set<Condition>()
-  for rule in @rules {
-    when = fold.fill_in(rule.when, known)
-    add_indexable(edit indexable, if rule.outcome == wanted { when } else { fold.opposite(when) })
-  }
-
-  indexable
-}
-
-// The condition for an outcome with the known facts filled in, and nothing tightened.
-fn RuleSet.as_written(self, wanted: Outcome, known: Facts) -> Condition {
+// What the rules say of an outcome, with the known facts filled in and nothing tightened.
+fn RuleSet.as_written(self, wanted: Outcome, known: Facts) -> Written {
   claim every record: Facts {
-    if agrees(record, known) { result.is_true(record) == (@outcome_for(record) == wanted) }
+    if agrees(record, known) {
+      result.condition.is_true(record) == (@outcome_for(record) == wanted)
+    }
   }
 
   claim every field: Text {
-    if result.mentions(field) { @mentions(field) and not known.has(field) }
+    if result.condition.mentions(field) { @mentions(field) and not known.has(field) }
   }
 
-  claim result.is_normal()
+  claim result.condition.is_normal()
 
-  var rules = List<Rule<Bool>>()
+  var rules = List<Rule<Bool>>(), indexable = Set<Condition>()
   for at, rule in @rules {
     invariant every record: Facts {
       if agrees(record, known) {
@@ -270,10 +256,19 @@ fn RuleSet.as_written(self, wanted: Outcome, known: Facts) -> Condition {
     }
 
     when = fold.fill_in(rule.when, known)
-    if when != :constant(false) { rules.push(Rule { when, outcome: rule.outcome == wanted }) }
+    if when == :constant(false) { continue }
+
+    // The way to the outcome is to match a rule that gives it, and to miss one that doesn't.
+    is_wanted = rule.outcome == wanted
+    add_indexable(edit indexable, if is_wanted { when } else { fold.opposite(when) })
+    rules.push(Rule { when, outcome: is_wanted })
   }
 
-  as_condition(rules, @otherwise == wanted)
+  Written {
+    condition: as_condition(rules, @otherwise == wanted),
+    indexable,
+    rule_count: @rules.size,
+  }
 }
 
 fn RuleSet.asking_for(self, wanted: Outcome) -> RuleSet<Bool> {

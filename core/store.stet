@@ -64,16 +64,25 @@ pub spec fn Store.understands_a_part_of(self, condition: Condition) -> Bool {
   }
 }
 
-// `as_written` is the same condition before it was tightened. The store gets what it can run of
-// both, since tightening may drop one of its comparisons for following from others that it can't
-// run, or bring in an operator that it lacks. They should be in normal form, or it gets less.
-pub fn split(
+// What some rules say of one outcome, before anything is tightened.
+pub data Written {
   condition: Condition,
-  as_written: Condition,
+  // The rules' comparisons that an index can search by, in the order that they were written.
+  indexable: Set<Condition>,
+  rule_count: Size,
+}
+
+// Makes a filter from the tightened and the written form of one condition. They should be in normal
+// form, or the store gets less.
+pub fn split(
+  take tightened: Condition,
+  take written: Written,
   store: Store,
   effort: Size,
-  rule_count: Size = 1,
 ) -> Filter {
+  spec condition = old tightened
+  spec as_written = (old written).condition
+
   claim every record: Facts {
     if condition.is_true(record) == as_written.is_true(record) {
       condition.is_true(record)
@@ -97,68 +106,88 @@ pub fn split(
   claim if store.understands(condition) { result.afterward == :constant(true) }
   claim if condition.is_normal() { not store.understands_a_part_of(result.afterward) }
 
-  if store.can_run(condition) {
-    return Filter { in_store: condition, afterward: :constant(true) }
+  loose_written = store.loosened(written.condition)
+  (share, afterward) = if store.can_run(tightened) {
+    (tightened, Condition.constant(true))
+  } else {
+    left_over = store.left_over(tightened)
+    (store.share_of(tightened, loose_written, effort, written.rule_count), left_over)
   }
 
-  var left_over = fold.parts_of(true, condition)
-  left_over.retain(part => not store.can_run(part))
+  Filter {
+    in_store: store.with_indexable(share, written.indexable, loose_written, effort),
+    afterward,
+  }
+}
 
-  total_effort = Effort.for_rules(rule_count, effort)
-  loose = both(store.loosened(condition), store.loosened(as_written), effort, total_effort)
+// The parts of an "and" that the store can't run whole.
+fn Store.left_over(self, condition: Condition) -> Condition {
+  var parts = fold.parts_of(true, condition)
+  parts.retain(part => not @can_run(part))
+  fold.all_of(parts)
+}
+
+// All that the store can run of a condition. It gets that of the written form too, since tightening
+// may drop one of its comparisons for following from others that it can't run, or bring in an
+// operator that it lacks.
+fn Store.share_of(
+  self,
+  take tightened: Condition,
+  loose_written: Condition,
+  effort: Size,
+  rule_count: Size,
+) -> Condition {
+  loose = both(@loosened(tightened), loose_written, effort, Effort.for_rules(rule_count, effort))
 
   // Tightening can bring in another operator, as when a range of one value becomes `==`.
   tight = simplify(loose, Knowledge(), ItemBudget.for_rules(rule_count, effort))
-  Filter {
-    in_store: if store.can_run(tight) { tight } else { loose },
-    afterward: fold.all_of(left_over),
-  }
+  if @can_run(tight) { tight } else { loose }
 }
 
-// Gives the store's part those of the indexable comparisons that its indexes need, though they
+// The store's share, and then those of the indexable comparisons that its indexes need, though they
 // exclude no more records.
-pub fn Store.with_indexable(
+fn Store.with_indexable(
   self,
-  in_store: Condition,
+  share: Condition,
   take indexable: Set<Condition>,
-  as_written: Condition,
+  loose_written: Condition,
   effort: Size,
 ) -> Condition {
   claim every record: Facts {
-    if result.is_true(record) { in_store.is_true(record) }
+    if result.is_true(record) { share.is_true(record) }
   }
 
   claim every record: Facts {
-    if in_store.is_true(record) and @must_fetch(as_written, record) { result.is_true(record) }
+    if share.is_true(record) and loose_written.is_true(record) { result.is_true(record) }
   }
 
   claim every field: Text {
-    if result.mentions(field) { in_store.mentions(field) }
+    if result.mentions(field) { share.mentions(field) }
   }
 
-  claim if in_store.is_normal() { result.is_normal() }
-  claim if @understands(in_store) { @understands(result) }
+  claim if share.is_normal() { result.is_normal() }
+  claim if @understands(share) { @understands(result) }
 
   indexable.retain(comparison => @can_run(comparison))
-  lost = indexing.lost(indexable, in_store, @loosened(as_written), effort)
-  if lost.is_empty() { return in_store }
-  fewest = indexing.beside(in_store, lost)
-  fold.all_of([in_store, if @can_run(fewest) { fewest } else { fold.all_of(lost) }])
+  lost = indexing.lost(indexable, share, loose_written, effort)
+  if lost.is_empty() { return share }
+  fewest = indexing.beside(share, lost)
+  fold.all_of([share, if @can_run(fewest) { fewest } else { fold.all_of(lost) }])
 }
 
 // Joins two conditions by "and", leaving out the second where it's seen to add nothing.
-fn both(first: Condition, take second: Condition, effort: Size, take total: Effort) -> Condition {
+fn both(first: Condition, second: Condition, effort: Size, take total: Effort) -> Condition {
   claim every record: Facts {
-    result.is_true(record) == (first.is_true(record) and (old second).is_true(record))
+    result.is_true(record) == (first.is_true(record) and second.is_true(record))
   }
 
   claim every field: Text {
-    if result.mentions(field) { first.mentions(field) or (old second).mentions(field) }
+    if result.mentions(field) { first.mentions(field) or second.mentions(field) }
   }
 
-  claim if first.is_normal() and (old second).is_normal() { result.is_normal() }
+  claim if first.is_normal() and second.is_normal() { result.is_normal() }
   claim every store: Store {
-    if store.understands(first) and store.understands(old second) { store.understands(result) }
+    if store.understands(first) and store.understands(second) { store.understands(result) }
   }
 
   present = Set.of(fold.parts_of(true, first))
@@ -177,12 +206,14 @@ fn both(first: Condition, take second: Condition, effort: Size, take total: Effo
 
 // Takes whatever the store can't evaluate to be true. That can only let more records through,
 // because nothing is replaced inside a negation.
-fn Store.loosened(self, condition: Condition) -> Condition {
-  claim @is_looser(result, condition)
+// allow(deep-input): it only goes as deep as the condition does.
+fn Store.loosened(self, take condition: Condition) -> Condition {
+  claim @is_looser(result, old condition)
+  claim terminates
 
   // The parts that are left to the store alone are still in force.
   claim every record: Facts {
-    if result.is_true(record) and condition is :all_of(parts) {
+    if result.is_true(record) and (old condition) is :all_of(parts) {
       every part in parts {
         if @understands(part) { part.is_true(record) }
       }
@@ -190,19 +221,19 @@ fn Store.loosened(self, condition: Condition) -> Condition {
   }
 
   if @can_run(condition) { return condition }
-  match condition {
+  match take condition {
     :all_of(parts) => fold.all_of(@each_loosened(parts))
     :any_of(parts) if @can_or => fold.any_of(@each_loosened(parts))
     else => :constant(true)
   }
 }
 
-fn Store.each_loosened(self, parts: [Condition]) -> List<Condition> {
-  claim result.size == parts.size
-  claim every at, part in parts { @is_looser(result[at], part) }
+fn Store.each_loosened(self, take parts: List<Condition>) -> List<Condition> {
+  claim result.size == (old parts).size
+  claim every at, part in old parts { @is_looser(result[at], part) }
 
   var loose = List<Condition>()
-  for part in parts { loose.push(@loosened(part)) }
+  for part in take parts { loose.push(@loosened(part)) }
 
   loose
 }

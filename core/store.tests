@@ -4,7 +4,7 @@ const table_ab = Store { fields: ["a", "b"] }
 
 fn parts(text: Str, store: Store = table_ab) -> (Text, Text) {
   condition = fold.fill_in(parse(text), Facts())
-  filter = split(condition, condition, store, 10_000)
+  filter = split(condition, Written { condition, indexable: Set(), rule_count: 1 }, store, 10_000)
   ("{filter.in_store}", "{filter.afterward}")
 }
 
