@@ -3,14 +3,14 @@
 
 pub module
 
-part core/sql_column, core/sql_time, core/sql_writing
+part core/sql_column, core/sql_planning, core/sql_time, core/sql_writing
 
 must only panic explicitly
 must terminate
 
 import sql { Fragment }
 
-import ./core/bulk { Bulk, max_comparisons }
+import ./core/bulk { Bulk, check_values_sent }
 import ./core/column { Check, ColumnType, first_second, infinity, minus_infinity }
 import ./core/fold { agrees }
 import ./core/rules { default_effort }
@@ -100,8 +100,12 @@ pub fn Table.filter_for<T, Outcome: Owned + Copy + Equal>(
     understands_its_own_fields(@store(), rules.condition_for(wanted, known, effort))
   }
 
+  @reach_type_tests()
+  measured = Bulk.of(filter.in_store)
+  written = @sql_of(filter.in_store)
+  check_values_sent(written.untyped.values().size)
   SqlFilter {
-    sql: @sql_of(filter.in_store),
+    sql: for_statement(written, measured.longest_list),
     in_store: filter.in_store,
     afterward: filter.afterward,
   }

@@ -2,9 +2,10 @@
 import ./condition { Condition }
 import ./value { Value }
 
-// A statement can have 65,535 values. Each of its comparisons sends one at most, which leaves over
-// 500 for the rest of the user's statement.
-pub const max_comparisons = 65_000
+// A statement can have 65,535 values, so this leaves over 500 for the rest of the user's. It limits
+// both a condition's comparisons and the values that they send. Neither count covers the other: a
+// time's `==` may send two values and its `in` three, while many comparisons send none.
+const max_comparisons = 65_000
 
 // PostgreSQL's parser has room for about 4,000 levels of alternating "and" and "or", and for
 // fewer of "or" alone.
@@ -40,10 +41,18 @@ type Comparisons = Int where 0 <= it <= max_comparisons
 type ByteCount = Int where 0 <= it <= max_bytes
 type Level = Int where 0 <= it <= max_levels
 
+// Measures a condition before it's written, so that no time or stack is spent on one that's too
+// large.
 pub fn Bulk.of(condition: Condition) -> Bulk fails TooLarge {
   var bulk = Bulk {}
   bulk.add(condition, 0)
   bulk
+}
+
+// How many values a condition sends depends on its columns' types, and is only known once it's
+// written.
+pub fn check_values_sent(count: Size) fails TooLarge {
+  if count > max_comparisons { fail :comparisons }
 }
 
 fn Bulk.add(edit self, condition: Condition, level: Level) fails TooLarge {

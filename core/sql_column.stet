@@ -1,4 +1,4 @@
-// A column as SQL names it.
+// A column as SQL names it, and the test that it has the type that it's said to.
 part of postgres
 
 // A column's type, with its name as SQL, as in `:bigint("d.owner_id")`. T stands for its table.
@@ -32,8 +32,12 @@ pub type Column<T> =
 // `Anything`.
 pub type Name<T, Kind> {}
 
+// One side of a comparison of two numbers, two texts or two times.
+type Side<T, Kind> {}
+
 type Anything {}
 type Numbers {}
+type CollatedTexts {}
 pub type Smallints {}
 pub type Integers {}
 pub type Bigints {}
@@ -88,6 +92,12 @@ fn Column.any_name(self) -> Fragment<Name<T, Anything>> {
     :smallint_array_with_intarray(name) => "{name}"
     :integer_array_with_intarray(name) => "{name}"
   }
+}
+
+// A user's `stet test` only tries the SQL that their program can reach, which is all that this is
+// for.
+fn Table.reach_type_tests(self) {
+  for _, column in @columns { _ = column.type_test() }
 }
 
 // A condition that's never sent. A user's `stet test` still tries it in each of their statements,

@@ -6,33 +6,7 @@
 // (see `Name`).
 part of postgres
 
-// Up to this size, it costs little to search a list from its start for each row.
-const max_short_list = 100
-
-fn Table.sql_of(self, condition: Condition) -> SqlCondition<T> fails TooLarge {
-  proved require condition.is_normal(), @store().understands(condition)
-
-  // This only has to be reached, for a user's `stet test` to find its SQL.
-  for _, column in @columns { _ = column.type_test() }
-
-  has_long_list = Bulk.of(condition).longest_list > max_short_list
-  written = @condition_sql(condition)
-
-  // `==` or `in` on a time is written as two or three comparisons, and each has its own value.
-  if written.untyped.values().size > max_comparisons { fail :comparisons }
-  if has_long_list { "({written} and {planned_each_time<T>()})" } else { "({written})" }
-}
-
-// After a statement's fifth run, PostgreSQL may change to one plan for all values, if that looks
-// cheaper. It supposes that a list has 10 items, and searches the list from its start for each row.
-// So this condition, which is always true and never counts anything, looks very costly in any plan
-// that doesn't know its value.
-fn planned_each_time<T>() -> SqlCondition<T> {
-  is_counted = false
-  "(select count(*) from generate_series(1, 1000000000000) as n where {is_counted}) = 0"
-}
-
-fn Table.condition_sql(self, condition: Condition) -> SqlCondition<T> {
+fn Table.sql_of(self, condition: Condition) -> SqlCondition<T> {
   proved require condition.is_normal(), @store().understands(condition)
 
   match condition {
@@ -40,9 +14,9 @@ fn Table.condition_sql(self, condition: Condition) -> SqlCondition<T> {
     :constant(false) => "false"
     :compare(comparison) => @comparison_sql(comparison, is_negated: false)
     :negated(:compare(comparison)) => @comparison_sql(comparison, is_negated: true)
-    :negated(inner) => negation(@condition_sql(inner))
-    :all_of(parts) => joined(true, parts.map(part => @condition_sql(part)))
-    :any_of(parts) => joined(false, parts.map(part => @condition_sql(part)))
+    :negated(inner) => negation(@sql_of(inner))
+    :all_of(parts) => joined(true, parts.map(part => @sql_of(part)))
+    :any_of(parts) => joined(false, parts.map(part => @sql_of(part)))
   }
 }
 
@@ -181,17 +155,13 @@ fn Column.as_value(self) -> Fragment<Name<T, Anything>> {
   if self is :timestamptz(name) | :timestamp(name) { "{unix_time(name)}" } else { @any_name() }
 }
 
-// One side of a comparison of two numbers, two texts or two times.
-type Side<T, Kind> {}
-type CollatedTexts {}
-
 fn Column.as_number(self) -> Fragment<Side<T, Numbers>> {
   match self {
     :smallint(name) => "{name}"
     :integer(name) => "{name}"
     :bigint(name) => "{name}"
     :timestamptz(name) | :timestamp(name) => unix_time(name)
-    else => panic("its type was tested")
+    else => panic("only a column of numbers or times is compared as a number")
   }
 }
 
