@@ -222,42 +222,65 @@ that holds the time in UTC. The value of either is a number, its Unix time: the 
 1970-01-01 00:00:00 UTC, rounded down. It's compared as any other number is, and never as a text.
 The time zone of the database or the connection makes no difference.
 
+A column's `infinity` is the greatest number, and `-infinity` is the least, so `expires > now` holds
+of `infinity`, as it does in SQL. Reading a `Moment` fails for those two, and for a time after about
+the year 20,000. So where the part afterward needs a row's time, select its number. This example
+does that. It's a separate program from the last, and needs a database of its own.
+
 ```stet
+import local/residual { Facts, Rule, RuleSet, parse }
+import local/residual/postgres { Table }
+import server/db { Db }
+import sql
+
+type Sharing {}
+
+Sharing is db.Schema {
+  steps = [
+    db.step(
+      "create_share",
+      "create table share (id bigint primary key, starts_at timestamptz, expires timestamp)",
+    ),
+  ]
+}
+
 type Shares {}
 
-data Share is sql.Row { id: Int, expires: Moment? }
-
-// `seconds` rounds down, as the filter does.
-fn time_fact(time: Moment?) -> residual.Value {
-  if time is some(moment) { :number(moment.seconds()) } else { :null }
-}
+data Share is sql.Row { id: Int, expires: Int? }
 
 // `is_renewed` is no column, so the part afterward needs each row's `expires` too.
 fn live_shares(now: Moment, renewed: Set<Int>) -> List<Share> {
   shares = Table<Shares>.new([
     ("starts", :timestamptz("s.starts_at")),
-    ("expires", :timestamp("expires")),
+    ("expires", :timestamp("s.expires")),
   ])
 
   when = parse("starts <= now and (expires > now or is_renewed == true)")
   rules = RuleSet { rules: [Rule { when, outcome: true }], otherwise: false }
-  filter = shares.filter_for(rules, true, Map.of_pairs([("now", time_fact(now))]))
-  rows = db.all<Share>("select id, expires from share s where {filter.sql} order by id")
+
+  // `seconds` rounds down, as the filter does.
+  known: Facts = Map.of_pairs([("now", :number(now.seconds()))])
+  filter = shares.filter_for(rules, true, known)
+  rows = db.all<Share>("""
+    select id,
+      case expires
+        when 'infinity' then 9223372036854775807 when '-infinity' then -9223372036854775808
+        else date_part('epoch', date_trunc('second', expires))::bigint
+      end as expires
+    from share s where {filter.sql} order by id
+    """)
 
   rows.filter(row => filter.afterward.holds(Map.of_pairs([
-    ("expires", time_fact(row.expires)),
+    ("expires", if row.expires is some(second) { :number(second) } else { :null }),
     ("is_renewed", :flag(renewed.has(row.id))),
   ])))
 }
-```
 
-A column's `infinity` is the greatest number, and `-infinity` is the least. Reading a `Moment` fails
-for those, and for a time after about the year 20,000. If your column may have one, select its value
-as an `Int?`:
-
-```sql
-case expires when 'infinity' then 9223372036854775807 when '-infinity' then -9223372036854775808
-else date_part('epoch', date_trunc('second', expires))::bigint end
+fn main() {
+  var database = db.open_from_settings(db.all_serializable())
+  database.migrate<Sharing>()
+  with Db = database { Console.print("{live_shares(Clock.now(), Set()).map(share => share.id)}") }
+}
 ```
 
 ### Limits
@@ -354,7 +377,7 @@ On a real PostgreSQL 15, which `stet test` starts:
   from 1,000 rules run on it, the last with `jit` off.
 - That a condition at the limit on comparisons or on nesting runs, and one beyond it is refused. The
   limit on megabytes was only run by hand.
-- The examples above, in a program of their own (test/postgres_user.sh).
+- The examples above, each as a program of its own (test/readme_examples.sh).
 
 With no database:
 

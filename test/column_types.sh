@@ -7,16 +7,8 @@
 # column is described among others of its kind that are right.
 set -eu
 
-package=$PWD
-folder=$(mktemp -d)
-trap 'rm -rf "$folder"' EXIT
-
-stet new "$folder/app" tool empty
-cd "$folder/app"
-rm -f src/main.tests
-stet add "$package" local/residual
-stet add sql
-sed -i 's|^package local/residual .*|&\n  may use Sql|' package.stet
+. test/new_app.sh
+add_database
 
 # Each description, and then the types that it fits, the exact one first.
 # Those that begin with `own` are domains.

@@ -4,13 +4,7 @@
 # so it can fail while `stet prove` passes here.
 set -eu
 
-package=$PWD
-folder=$(mktemp -d)
-trap 'rm -rf "$folder"' EXIT
-
-stet new "$folder/app" tool empty
-cd "$folder/app"
-stet add "$package" local/residual
+. test/new_app.sh
 
 cat > src/main.stet <<'END'
 must terminate

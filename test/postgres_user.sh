@@ -1,92 +1,11 @@
 #!/bin/sh
-# Builds the README's examples for PostgreSQL as a program, and runs it on a real database.
-# There `stet test` also tries each of the package's SQL literals against the program's schema, which
-# it doesn't do in this project.
+# Builds a user's program that reaches every form of SQL, and runs it on a real database. There
+# `stet test` also tries each of the package's SQL literals against the program's schema, which it
+# doesn't do in this project.
 set -eu
 
-package=$PWD
-folder=$(mktemp -d)
-trap 'rm -rf "$folder"' EXIT
-
-stet new "$folder/app" tool empty
-cd "$folder/app"
-rm -f src/main.tests
-stet add "$package" local/residual
-stet add sql
-sed -i 's|^package local/residual .*|&\n  may use Sql|' package.stet
-grep -q 'nobody may use db.unchecked' package.stet
-
-code_in() {
-  awk -v fence="\`\`\`$1" \
-    '/^## / { section = /PostgreSQL/ } /^```$/ { code = 0 } code; section && $0 == fence { code = 1 }' \
-    "$package/README.md"
-}
-
-code_in stet > src/main.stet
-
-# The README doesn't show the table that its example of times reads.
-sed -i 's|create table document (|create table share (id bigint primary key, starts_at timestamptz, expires timestamp);\n        &|' \
-  src/main.stet
-
-cat > src/main.tests <<'END'
-import fake_net
-import net { Net }
-import server/test_db
-
-with fake_net.Network = test_db.network(),
-  Net = fake_net.FakeNet {},
-  test_db.TestDb = test_db.new(Library.steps)
-
-test "the example finds a user's own, team's and shared documents, apart from one on hold" {
-  user: Facts = Map.of_pairs([
-    ("user.id", :number(7)),
-    ("user.clearance", :number(2)),
-    ("user.teams", :list([:text("web"), :text("ops")])),
-  ])
-
-  test_db.connect(connection => with db.Pool = db.new_pool(), Db = connection {
-    _ = db.execute("""
-      insert into document values
-        (1, 'Own', 7, 5, null, null), (2, 'Held', 7, 0, 'web', null),
-        (3, 'Team', 3, null, 'web', null), (4, 'Shared', 3, 2, null, array[7]),
-        (5, 'Secret', 3, 3, 'ops', array[7]), (6, 'Other', null, 0, null, null)
-      """)
-    expect readable_titles(user, 0, Set.of([2])) == ["Own", "Team", "Shared"]
-    expect readable_titles(user, 1, Set()) == ["Held", "Team", "Shared"]
-  })
-}
-
-test "the example finds the shares that have started, and are renewed or haven't expired" {
-  test_db.connect(connection => with db.Pool = db.new_pool(), Db = connection {
-    _ = db.execute("""
-      insert into share values
-        (1, '2027-01-15 08:00:00.9+00', '2027-01-15 08:00:01'),
-        (2, '2027-01-15 08:00:01+00', '2028-01-01'),
-        (3, '2027-01-01 00:00:00+00', '2027-01-15 08:00:00.9'),
-        (4, '2027-01-01 00:00:00+00', null), (5, '2027-01-01 00:00:00+00', null)
-      """)
-    live = live_shares(Moment.from_seconds(1_800_000_000), Set.of([2, 5]))
-    expect live.map(share => share.id) == [1, 5]
-  })
-}
-END
-
-cat >> src/main.tests <<END
-
-test "the README's SQL gives the value of any time" {
-  test_db.connect(connection => with db.Pool = db.new_pool(), Db = connection {
-    _ = db.execute("""
-      insert into share (id, expires) values
-        (1, '-infinity'), (2, '1969-12-31 23:59:59.75'), (3, '294276-12-31 23:59:59.999999'),
-        (4, 'infinity'), (5, null)
-      """)
-    values = db.all<Int?>("select $(code_in sql | tr '\n' ' ') from share order by id")
-    expect values == [Int.min_value(), -1, 9_224_318_015_999, Int.max_value(), none]
-  })
-}
-END
-
-stet test
+. test/new_app.sh
+add_database
 
 # Two tables at once: one with every type of column, whose rows come from server/tables, and one that
 # lacks all types but one.
@@ -148,8 +67,7 @@ fn main() {
 }
 END
 
-sed -i '/^test /,$d' src/main.tests
-cat >> src/main.tests <<'END'
+write_tests Library <<'END'
 test "every form of SQL, and a filter from 1,000 rules, can go beside a table's rows" {
   set_time_limit(120s)
   ids = List.filled_by(200, n => "{n + 5}").join(", ")
