@@ -27,35 +27,16 @@
     on some of them, it holds as far as a search of the store's part can afford.
 
 ## Other rules that a user would notice
-- A fact is null, true or false, a whole number of 64 bits, a text, or a list of those. There are no
-  fractions, so give money in cents and times as a count.
-- Not every dead rule is removed, since finding them all can take exponential time. The search has a
-  limit that the caller can raise, and a rule that it can't show to be dead is kept. So is a
-  part that's too costly to show dead, and it counts toward PostgreSQL's limits.
-- `effort` doesn't limit memory. A caller who raises it to a billion can use 1.5 GB on one rule of
-  2,000 choices.
-- A condition that's built in code has no limit on its depth. One that's nested many thousands deep
-  can use up the memory or the stack. Adding 50,000 conditions to an "or" one level at a time takes
-  20 s.
-- A fact's list may have any length, but it's copied into each rule that mentions it, and is
-  searched from its start for each record. With 100,000 ids, a filter from 100 such rules takes 2.5
-  GB, and checking a million records afterward takes two minutes.
-- Not every condition that `parse` accepts can be sent as JSON. `parse` refuses parentheses, lists
-  and `not` that nest more than 200 deep, and JSON has room for about 250 levels of groups or lists.
-  A result can be deeper than its rules, so one that's near either limit may fail to be encoded, or
-  to be read back.
 - Rules keep their order, but a later one may leave out what the earlier ones have settled. So a
   remaining rule isn't meant to be read alone.
 - A rule that every remaining record matches becomes the default, and rules at the end that give the
   default's outcome are removed. To know which rule decided, put its name in its outcome.
-- The store's part is the tightened condition, with the rules as they were written added unless a
-  search shows that they'd exclude nothing more. So with several hundred rules, a thousand choices
-  or little `effort`, it can say everything twice. `afterward` may repeat what the store has checked
-  in other words.
-- The store's part may end with comparisons that exclude nothing more, which are there for an index.
-  They count toward PostgreSQL's limits, and `condition_for` leaves them out. `!=` and `not in` are
-  never put back, since no index is promised for them.
-- A record needs every field that's mentioned, even one that wouldn't change its answer.
+- If the store can't run all of the tightened condition, its part also has the rules as they were
+  written, unless a search shows that they'd exclude nothing more. `afterward` may repeat what the
+  store has checked in other words.
+- The comparisons that are only there for an index come at the end of the store's part, and
+  `condition_for` leaves them out. `!=` and `not in` are never put back, since no index is promised
+  for them.
 - A field's name is only a name: `doc.owner` isn't looked up inside `doc`.
 - Outcomes are compared by `==`. So no record gets the chosen outcome NaN, and a last rule that
   gives -0.0 is removed if the default is 0.0.

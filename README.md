@@ -1,11 +1,18 @@
 # residual
 
-A Stet package that specializes ordered rules to the facts that you already know. A server knows
-who's asking, while only the database knows each record. Fill in the user, and you get back a
-smaller rule set, or a filter that's split into a part for the store and a part to check afterward.
-If the store is [PostgreSQL](#postgresql), the package writes the SQL.
+This Stet package specializes ordered rules to the facts that you already know. A server knows who's
+asking, while only the database knows each of a million records. You give the package your rules and
+what you know of the user, and it returns a filter that finds the records with the outcome that you
+want, such as those that the user may read.
 
-Add it to your program with `stet add DIR local/residual`, where DIR is this folder.
+A filter has two parts. The store runs the first, and you check the second on each record that the
+store returns. If the store is PostgreSQL, the package writes the SQL. It can also return just the
+rules that remain, for you to run wherever the other facts live.
+
+## Making a filter
+
+Add the package to your program with `stet add DIR local/residual`, where DIR is this folder. Then
+put this in src/main.stet, and run it with `stet run`.
 
 ```stet
 import local/residual { Facts, Rule, RuleSet, Store, parse }
@@ -39,6 +46,9 @@ fn main() {
   Console.print("may read: {filter.afterward.holds(record)}")
 }
 ```
+
+It prints the rules that remain, the filter's two parts, and the answer for one record.
+
 ```text
 on_hold == true => deny
 level > 2 => deny
@@ -48,52 +58,14 @@ in the store: level <= 2 and team == "web" and level >= 0
 afterward: on_hold != true
 may read: true
 ```
-demo/main.stet is a longer example, with a table of documents.
 
-## Calls
+There's a longer example in this folder, which you can run with `stet run demo/main.stet`.
 
-| Call | What it gives |
-|-|-|
-| `parse(text)` | A `Condition`. You can also build one from its cases. |
-| `rules.specialize(known)` | The rules that remain. You can specialize those again as more becomes known. |
-| `rules.condition_for(outcome, known)` | One condition, which holds of just the records with that outcome. |
-| `rules.filter_for(outcome, known, store)` | That condition in two parts, `in_store` and `afterward`. |
-| `rules.decide(record)`, `condition.holds(record)` | The answer for one record. They fail with `MissingFact` if it lacks a field that's mentioned. |
-| `rules.fields()`, `condition.fields()` | The fields that a record needs. |
-
-A `Store` lists its `fields`. If it can't do everything, narrow its `operators`, or turn off
-`can_compare_fields`, `can_negate` or `can_or`. Rule sets, conditions and filters can be printed,
-and sent as JSON with `json.encode_deep`. Read them with `json.decode_strict`, since `json.decode`
-skips a name that it doesn't know, such as an `unless` beside a rule's `when`.
-
-## Conditions
-
-A comparison has a field or a value on each side of `==`, `!=`, `<`, `<=`, `>`, `>=`, `in`, `not in`
-or `contains`. Join comparisons with `not`, `and`, `or` and parentheses. A value is `null`, `true`,
-`false`, a whole number, a text as in JSON, or a list such as `[1, "a"]`. A field is a name such as
-`doc.owner`, or any other in quotes, as in `$"first name"`. Pass outside values as facts, and never
-paste them into a condition's text.
-
-- A field that's left out of `known` stays open. To say that it has no value, give it as null.
-- `==` compares any two values, and **null equals null.** So if a visitor's id can be null, write
-  `owner == user.id and owner != null`.
-- `<`, `<=`, `>` and `>=` compare two numbers, or two texts by their bytes. They're false otherwise.
-- `in` and `contains` ask about the items of a list, and are false if there's no list.
-- `not` turns false into true, so `not (level > 2)` and `level != 2` both hold of a null level.
-
-To make a query for a store other than PostgreSQL, walk the cases of `filter.in_store`, or of any
-other condition that's returned by `specialize`, `condition_for` or `filter_for`. Only comparisons
-are negated, and each has a field on its left. A group has at least two parts, none of which is a
-constant or a group of its own kind.
-
-Your query has to mean what's described above. In SQL, write a negation as
-`(level > ?) IS NOT TRUE`, since `NOT` drops the rows with nulls. Use `IS NOT DISTINCT FROM` where
-`==` or `in` may have a null on both sides, and compare texts by a binary collation.
-
-## PostgreSQL
+## Running a filter in PostgreSQL
 
 Run `stet add sql` if your program has no database yet, and write `may use Sql` below this package's
-entry in package.stet. A program that doesn't import `local/residual/postgres` needs neither.
+entry in package.stet. A program that doesn't import `local/residual/postgres` needs neither. Then
+say which column has each field, and put the filter in a statement of your own.
 
 ```stet
 import local/residual { Facts, Rule, RuleSet, parse }
@@ -158,7 +130,7 @@ fn readable_titles(user: Facts, after_id: Int, held: Set<Int>) -> List<Text> {
 
 fn main() {
   url = settings.postgres("DATABASE_URL") else fail settings.invalid("DATABASE_URL", "is required")
-  var database = db.open(url.with_setting("jit", "off"), db.all_serializable())  // See below.
+  var database = db.open(url.with_setting("jit", "off"), db.all_serializable())  // See Limits.
   database.migrate<Library>()
 
   user: Facts = Map.of_pairs([
@@ -171,10 +143,123 @@ fn main() {
 }
 ```
 
+## What's proved
+
+The compiler proves these for all rules, facts and stores. They're about the rules and conditions
+that the package returns. Which rows the SQL finds is only tested.
+
+- However the other facts are filled in, the remaining rules give the same outcome as the originals,
+  or one that's `==` to it. There are never more rules than you gave.
+- A record passes both parts of a filter just if the rules give it the chosen outcome, so the
+  store's part never excludes a record that should qualify. The single condition from
+  `condition_for` holds of just the same records.
+- The remaining rules, the single condition and both parts of a filter mention no field that was
+  supplied, and none that the originals didn't. They all have the form that's described under
+  [Other stores](#other-stores).
+- The store's part uses only what the `Store` says it can do. If that covers all that
+  `condition_for` returns, nothing is left to check afterward.
+- The store gets all that it can run of two conditions: the one from `condition_for`, and your rules
+  joined into one, with the facts filled in and nothing tightened. A record passes the store's part
+  just if it meets both, when each piece that the store can't run is taken as true.
+- If `afterward` is parts joined by `and`, the store couldn't have run any one of them whole.
+- `decide` and `holds` fail just if the record lacks a field that's mentioned, and `fields` lists
+  just those fields.
+- A comparison means what's described under [Conditions](#conditions), for any two values.
+- Every call in the two tables below ends, and so does printing a condition. None panics, unless it
+  runs out of stack or memory.
+- A table's description is refused just if it gives a field twice.
+- All of the above holds of a table's `in_store` and `afterward`. If every open field is a column,
+  nothing is left afterward.
+- A comparison with a value that doesn't fit its column, such as a `:smallint` with 40000, is
+  replaced by one that PostgreSQL accepts, and that has the same answer for every value of the
+  column. This takes a time as its number. Turning a number into a time or back is only tested, and
+  so is comparing two columns in SQL.
+
+The proofs cover six kinds of outcome. For a type of your own, see
+[Where the proofs stop](#where-the-proofs-stop).
+
+## What's only tested
+
+These are tested on a real PostgreSQL 15, which `stet test` starts:
+
+- PostgreSQL returns a row just if `in_store` is true of it, and rejects no value. The tests try
+  every operator, negated and not, between every two types of column, and between each type and
+  dozens of awkward values. They also try random rule sets. Times are tried in three zones, with
+  fractions of a second and at both ends of PostgreSQL's range. Comparisons are tried again with
+  nine extensions installed, including `intarray`.
+- Values stay out of the SQL text. It's only made from string literals, which Stet's compiler
+  enforces.
+- The check against the schema accepts just the descriptions that are named
+  [below](#tables-in-postgresql), and those give the right rows. Every description is tried on about
+  40 types of column.
+- Indexes are used on a table of 100,000 rows. Lists of 200,000 items run on that table, and so does
+  a filter from 1,000 rules, with `jit` off.
+- A condition at the limit on comparisons or on nesting runs, and one beyond it is `TooLarge`. The
+  limit on megabytes was only run by hand.
+
+These are tested with no database:
+
+- Conditions are read and written correctly as text, and rule sets and filters as JSON.
+- Joining your rules into one condition keeps each comparison that the store can run within its
+  reach. A slip there would make the store return more records, and `afterward` would remove them.
+- The store's part has the comparisons that an index needs. A slip there would make a query slower,
+  and change no rows.
+- Dead rules are removed. Where fields are only compared with numbers, tests of 100 overlapping
+  rules find none left.
+- Long lists and rules with thousands of choices are specialized in good time.
+
+`stet test --scripts` also runs each example on this page, just as it's shown.
+
+## Calls
+
+| Call | What it gives |
+|-|-|
+| `parse(text)` | A `Condition`. You can also build one from its cases. |
+| `rules.specialize(known)` | The rules that remain. You can specialize those again as more becomes known. |
+| `rules.condition_for(outcome, known)` | One condition, which holds of just the records with that outcome. |
+| `rules.filter_for(outcome, known, store)` | That condition in two parts, `in_store` and `afterward`. |
+| `rules.decide(record)`, `condition.holds(record)` | The answer for one record. They fail with `MissingFact` if it lacks a field that's mentioned, even one that wouldn't change the answer. |
+| `rules.fields()`, `condition.fields()` | The fields that a record needs. |
+
+A `Store` lists its `fields`. If it can't do everything, narrow its `operators`, or turn off
+`can_compare_fields`, `can_negate` or `can_or`. Rule sets, conditions and filters can be printed,
+and sent as JSON with `json.encode_deep`. Read them with `json.decode_strict`, since `json.decode`
+skips a name that it doesn't know, such as an `unless` beside a rule's `when`.
+
+## Conditions
+
+A comparison has a field or a value on each side of `==`, `!=`, `<`, `<=`, `>`, `>=`, `in`, `not in`
+or `contains`. Join comparisons with `not`, `and`, `or` and parentheses. A value is `null`, `true`,
+`false`, a whole number, a text as in JSON, or a list such as `[1, "a"]`. A field is a name such as
+`doc.owner`, or any other in quotes, as in `$"first name"`. Pass outside values as facts, and never
+paste them into a condition's text.
+
+- A number has 64 bits. There are no fractions, so give money in cents and times as a count.
+- A field that's left out of `known` stays open. To say that it has no value, give it as null.
+- `==` compares any two values, and **null equals null.** So if a visitor's id can be null, write
+  `owner == user.id and owner != null`.
+- `<`, `<=`, `>` and `>=` compare two numbers, or two texts by their bytes. They're false otherwise.
+- `in` and `contains` ask about the items of a list, and are false if there's no list.
+- A comparison is true or false, and never SQL's "unknown". `not` turns false into true, so
+  `not (level > 2)` and `level != 2` both hold of a null level, while `level <= 2` doesn't.
+
+## Other stores
+
+To make a query for a store other than PostgreSQL, walk the cases of `filter.in_store`, or of any
+other condition that's returned by `specialize`, `condition_for` or `filter_for`. Only comparisons
+are negated, and each has a field on its left. A group has at least two parts, none of which is a
+constant or a group of its own kind.
+
+Your query has to mean what's described above. In SQL, write a negation as
+`(level > ?) IS NOT TRUE`, since `NOT` drops the rows with nulls. Use `IS NOT DISTINCT FROM` where
+`==` or `in` may have a null on both sides, and compare texts by a binary collation.
+
+## Tables in PostgreSQL
+
 | Call | What it gives |
 |-|-|
 | `Table.new(fields)` | A table's description. It fails with `RepeatedField` if a field is given twice. |
-| `table.filter_for(rules, outcome, known)` | `sql` for your statement, the condition `in_store` that it stands for, and `afterward`. It fails with `TooLarge` beyond the limits below. |
+| `table.filter_for(rules, outcome, known)` | `sql` for your statement, the condition `in_store` that it stands for, and `afterward`. It fails with `TooLarge` beyond the [limits](#the-size-of-a-query). |
 | `table.store()` | The `Store` that the filter is split for, which has the table's fields and can do everything. |
 
 If every open field is a column, `afterward` is `true`, so the database can count and page by
@@ -225,7 +310,7 @@ The time zone of the database or the connection makes no difference.
 A column's `infinity` is the greatest number, and `-infinity` is the least, so `expires > now` holds
 of `infinity`, as it does in SQL. Reading a `Moment` fails for those two, and for a time after about
 the year 20,000. So where the part afterward needs a row's time, select its number. This example
-does that. It's a separate program from the last, and needs a database of its own.
+does that. It's a whole program, and needs a database of its own.
 
 ```stet
 import local/residual { Facts, Rule, RuleSet, parse }
@@ -283,67 +368,7 @@ fn main() {
 }
 ```
 
-### Limits
-
-**The check against the schema can't find these mistakes,** and each can give wrong rows:
-
-- Texts that aren't in UTF-8, or whose collation isn't deterministic.
-- An array that has more than one dimension, or isn't numbered from 1.
-- A `timestamp without time zone` that holds the time in another zone than UTC.
-- A database that differs from the schema that was checked, since types aren't checked again at run
-  time. If only the database has `intarray`, `contains` can fail unless you've
-  [described its columns for that](#with-intarray).
-
-`TooLarge` says which of these `in_store` has passed. With many rules, it can repeat a rule's
-comparisons several times. A filter from 1,000 rules of four comparisons each had about 9,000.
-
-- **65,000 comparisons.** One with a list counts once, however long that is. This leaves room for
-  500 values in the rest of your statement. A time needs two bounds, so its `==` with a number may
-  count twice, and its `in` with a list three times.
-- **250 MB of values,** where each value or item counts as it's printed, plus 16 bytes, and a quote
-  or a backslash counts twice. That's about ten million ids.
-- **2,000 levels of nesting,** where a group of 2 parts is one level, one of up to 4 is two, one of
-  up to 8 is three, and so on.
-
-If your statement takes its rows from server/tables, Stet itself refuses to send it with more than
-130 levels of brackets. Each level of "or" adds one, and a filter from 1,000 rules fits.
-
-**A filter from hundreds of rules may need `jit` to be off on a large table,** as it is in the
-example. PostgreSQL otherwise compiles the whole condition first. On 100,000 rows, a filter from
-1,000 rules took under 2 s without `jit`, and with it hadn't finished after four minutes.
-
-## What's proved
-
-These hold for all rules, facts and stores. They're about `Condition` values, such as `in_store`.
-Reading one from text or JSON is only tested, and so is which rows `filter.sql` finds.
-
-- Every call in the tables above ends, and so does printing a condition. None panics, unless it runs
-  out of stack or memory.
-- A comparison means what's described above, for any two values.
-- However the other facts are filled in, the remaining rules give the same outcome as the originals,
-  or one that's `==` to it. There are never more rules than you gave.
-- The remaining rules, the condition and both parts of a filter mention no field that was supplied,
-  and none that the originals didn't. They all have the form that's described above.
-- The store's part never excludes a record that should qualify.
-- A record passes both parts just if the rules give it the chosen outcome. The same goes for the
-  single condition.
-- The store's part uses only what the `Store` says it can do. If that covers all that
-  `condition_for` returns, nothing is left to check afterward.
-- The store gets all that it can run of two conditions: the one from `condition_for`, and your rules
-  joined into one, with the facts filled in and nothing tightened. A record passes the store's part
-  just if it meets both, when each piece that the store can't run is taken as true.
-- If `afterward` is parts joined by `and`, the store couldn't have run any one of them whole.
-- `decide` and `holds` fail just if the record lacks a field that's mentioned, and `fields` lists
-  just those fields.
-- A table's description is refused just if it gives a field twice.
-- All of the above holds of a table's `in_store` and `afterward`. If every open field is a column,
-  nothing is left afterward. That `TooLarge` only comes beyond the [limits](#limits) is only tested.
-- A comparison with a value that doesn't fit its column, such as a `:smallint` with 40000, is
-  replaced by one that PostgreSQL accepts, and that has the same answer for every value of the
-  column. This takes a time as its number. Turning a number into a time or back is only tested, and
-  so is comparing two columns in SQL.
-
-### Where the proofs stop
+## Where the proofs stop
 
 - **Your own type of outcome.** Stet proves generic code one type at a time. Here that's Text, Bool,
   Int, F64, a variant that holds records, lists and maps, and a record with an `equals` of its own
@@ -352,51 +377,97 @@ Reading one from text or JSON is only tested, and so is which rows `filter.sql` 
   on your function that calls the package, as test/own_outcome.sh does. If your type has its own
   `equals`, that has to end and not panic.
 - **The stack.** Conditions and values are walked by recursion, whose depth is checked at run time.
-  `parse` and JSON limit how deep they can be, and test/depth.stet runs the deepest that those let
-  in. Nothing limits one that you build from its cases: 10,000 levels took 4 GB, and 200,000 panic.
-  So put a long list of conditions in one `all_of` or `any_of`, and don't nest them one by one.
+  test/depth.stet runs the deepest that `parse` and JSON let in. For deeper ones, see
+  [Limits](#the-depth-of-a-condition).
 - **What `stet add` reports.** It doesn't read claims. Those rule out its calls of `panic` and its
   guards, apart from the checks of the stack's depth, and show that its 3 loops, the parser's, end.
 - **SQL.** A proof can't see what a database does. Which values PostgreSQL accepts, and what it
   makes of them, is written down in core/column.stet and taken as given. Your own translation for
   another store isn't covered.
 
-## What's only tested
+## Limits
 
-On a real PostgreSQL 15, which `stet test` starts:
+### Mistakes that the check against the schema can't find
 
-- That it returns a row just if `in_store` is true of it, and rejects no value. Every operator is
-  tried, negated and not, between every two types of column, and between each type and dozens of
-  awkward values. So are drawn rule sets. Times are tried in three zones, with fractions of a
-  second and at both ends of PostgreSQL's range. Comparisons are tried again with nine extensions
-  installed, including `intarray`. Values stay out of the SQL text because it's only
-  made from string literals, which Stet's compiler enforces.
-- That the check against the schema accepts just the descriptions that are named above, among all
-  of them on about 40 types of column (test/column_types.sh), and that those give the right rows.
-- That indexes are used on a table of 100,000 rows, and that lists of 200,000 items and a filter
-  from 1,000 rules run on it, the last with `jit` off.
-- That a condition at the limit on comparisons or on nesting runs, and one beyond it is refused. The
-  limit on megabytes was only run by hand.
-- The examples above, each as a program of its own (test/readme_examples.sh).
+Each of these can give wrong rows:
 
-With no database:
+- The texts aren't in UTF-8, or their collation isn't deterministic.
+- An array has more than one dimension, or isn't numbered from 1.
+- A `timestamp without time zone` holds the time in another zone than UTC.
+- The database differs from the schema that was checked, since types aren't checked again at run
+  time. If only the database has `intarray`, `contains` can fail unless you've
+  [described its columns for that](#with-intarray).
 
-- Reading and writing text and JSON.
-- That joining your rules into one condition keeps each comparison that the store can run within its
-  reach. A slip there would make the store return more records, and `afterward` would remove them.
-- That the store's part has the comparisons that an index needs. A slip there would make a query
-  slower, and change no rows.
-- How much smaller the result is. Where fields are only compared with numbers, tests of 100
-  overlapping rules find no dead rule left. But the search for one stops after about 10,000
-  comparisons a rule, which the last parameter, `effort`, changes. A comparison with a long list, or
-  of a field that's been limited by one, counts as many. More effort can take more memory as well as
-  time. The search also misses some that depend on several fields, such as
-  `a < b and b < c and c < a`. Where thousands of choices would each have to go through a long list,
-  only some are tightened, and more with more effort. A dead rule or part that's kept changes no
-  outcome.
-- Speed. In test/scale.stet, a filter takes about 1 ms to make from 20 rules, and from 20 ms to 2 s
-  from 1,000. That can grow with the square of their number. A long list can add time for each rule
-  after it, such as 10 to 50 ms for 100,000 items, and each mention of it is a copy. A rule's
-  choices don't multiply that: in test/wide_rules.stet, tens of thousands after a long list or
-  another wide rule take up to about 1 s. Checking a record takes time in proportion to the size of
-  the condition, including its lists.
+### The size of a query
+
+A table's `filter_for` fails with `TooLarge` if `in_store` passes one of these limits, and the error
+says which.
+
+- **It may have 65,000 comparisons, which may send 65,000 values.** That leaves room for 500 values
+  in the rest of your statement. A comparison usually sends one value, even if that's a long list.
+  But a time needs two bounds, so its `==` with a number may send two, and its `in` with a list
+  three. Too many values are reported as too many comparisons.
+- **Its values may take up 250 MB.** Each value or item counts as it's printed, plus 16 bytes, and a
+  quote or a backslash counts twice. That's about ten million ids.
+- **It may nest 2,000 levels deep.** A group of 2 parts is one level, one of up to 4 is two, one of
+  up to 8 is three, and so on.
+
+`in_store` can be larger than your rules, and all of it counts:
+
+- With many rules, it can repeat a rule's comparisons several times. A filter from 1,000 rules of
+  four comparisons each had about 9,000.
+- If an open field is no column, a rule of a thousand choices or more may be sent twice. So one of
+  36,000 comparisons can be `TooLarge`. Everything may also be sent twice if there are several
+  hundred rules, or if `effort` is low.
+- It keeps any part that was too costly to show dead, and the comparisons that are only there for an
+  index.
+
+If your statement takes its rows from server/tables, Stet itself refuses to send it with more than
+130 levels of brackets. Each level of "or" adds one, and a filter from 1,000 rules fits.
+
+### Slow queries
+
+- **A filter from hundreds of rules may need `jit` to be off on a large table,** as it is in the
+  example. PostgreSQL otherwise compiles the whole condition first. On 100,000 rows, a filter from
+  1,000 rules took under 2 s without `jit`, and with it hadn't finished after four minutes.
+- **Certain lists of bigints are very slow in PostgreSQL itself,** which matters if strangers choose
+  the ids. On 100,000 rows, `a not in ids` took 57 s where the ids were the first 200,000 multiples
+  of 4294967297, and 0.1 s with another list that was just as long.
+- **An "or" of hundreds of `contains` may scan the whole table,** even if it has a GIN index. On
+  100,000 rows, 1,000 of them took 2.5 s, and 16,000 took 25 s.
+
+### Dead rules that are kept
+
+Finding every dead rule can take exponential time, so some are kept. A dead rule or part that's kept
+changes no outcome.
+
+- The search stops after about 10,000 comparisons a rule. To change that, pass `effort` as the last
+  argument of `specialize`, `condition_for` or `filter_for`. A comparison with a long list counts as
+  many, and so does one of a field that such a list has narrowed.
+- The search misses some that depend on several fields, such as `a < b and b < c and c < a`.
+- Where thousands of choices would each have to go through a long list, only some are tightened, and
+  more with more effort.
+
+### Time and memory
+
+- In test/scale.stet, a filter takes about 1 ms to make from 20 rules, and from 20 ms to 2 s from
+  1,000. That can grow with the square of their number.
+- A fact's list may have any length, but a long one can add time for each rule after it, such as 10
+  to 50 ms for 100,000 items. A rule's choices don't multiply that. In test/wide_rules.stet, tens of
+  thousands after a long list or another wide rule take up to about 1 s.
+- A list is copied for each mention. With 100,000 ids, a filter from 100 rules that each mention
+  them took 2.5 GB.
+- Checking a record takes time in proportion to the size of the condition, since a list is searched
+  from its start. With 100,000 ids, checking a million records takes two minutes.
+- `effort` doesn't limit memory. If you raise it to a billion, one rule of 2,000 choices can use
+  1.5 GB.
+
+### The depth of a condition
+
+- `parse` refuses parentheses, lists and `not` that nest more than 200 deep, and JSON has room for
+  about 250 levels of groups or lists. Not every condition that `parse` accepts can be sent as JSON.
+  A result can also be deeper than its rules, so one that's near either limit may fail to be
+  encoded, or to be read back.
+- Nothing limits a condition that you build from its cases, so it can use up the memory or the
+  stack. One of 10,000 levels took 4 GB, and one of 200,000 panics. Adding 50,000 conditions to an
+  "or" one level at a time takes 20 s. So put a long list of conditions in one `all_of` or `any_of`.
